@@ -1,0 +1,81 @@
+// Exact fractions. The sizes of units are kept exactly, so that a conversion's factor is rounded
+// just once, however many definitions lie between its two units.
+
+import big { Integer, Nat }
+
+// It's always in lowest terms, so equal fractions are `==`.
+pub type Ratio { numerator: Integer, denominator: Nat }
+
+// Powers of powers grow so fast that a few characters could fill the memory, so the numbers that
+// come from typed text are held to this many bits. That's far beyond the range of a double.
+pub const max_bits = 4096
+
+pub fn Ratio.of(whole: Int) -> Ratio {
+  Ratio { numerator: Integer.from_int(whole), denominator: Nat.from_u64(1) }
+}
+
+// Returns `digits` times ten to the `exponent`, or none if that's over `max_bits`.
+pub fn Ratio.from_decimal(digits: Nat, exponent: Int) -> Ratio? {
+  whole = Ratio { numerator: digits.to_integer(), denominator: Nat.from_u64(1) }
+  whole.times(try Ratio.of(10).power(exponent)).bounded()
+}
+
+fn reduced(numerator: Integer, denominator: Nat) -> Ratio {
+  common = numerator.magnitude.gcd(denominator)
+  top = numerator.magnitude.div_rem(common) else panic("a denominator is never zero")
+  bottom = denominator.div_rem(common) else panic("a denominator is never zero")
+  Ratio {
+    numerator: Integer.from_sign_and_magnitude(numerator.negative, top.quotient),
+    denominator: bottom.quotient,
+  }
+}
+
+pub fn Ratio.is_zero(self) -> Bool { @numerator.is_zero() }
+
+pub fn Ratio.negated(self) -> Ratio { Ratio { ..self, numerator: @numerator.neg() } }
+
+pub fn Ratio.plus(self, other: Ratio) -> Ratio {
+  left = @numerator.mul(other.denominator.to_integer())
+  right = other.numerator.mul(@denominator.to_integer())
+  reduced(left.add(right), @denominator.mul(other.denominator))
+}
+
+pub fn Ratio.times(self, other: Ratio) -> Ratio {
+  reduced(@numerator.mul(other.numerator), @denominator.mul(other.denominator))
+}
+
+// Returns none for zero.
+pub fn Ratio.inverse(self) -> Ratio? {
+  if @is_zero() { return none }
+
+  Ratio {
+    numerator: Integer.from_sign_and_magnitude(@numerator.negative, @denominator),
+    denominator: @numerator.magnitude,
+  }
+}
+
+// Returns none if the result is over `max_bits`, or divides by zero.
+pub fn Ratio.power(self, exponent: Int) -> Ratio? {
+  count = try Size.of(i128(exponent).abs())
+
+  // The result has more bits than this, so a hopeless power is never worked out.
+  if i128(@bits() - 1) * count > max_bits { return none }
+
+  base = if exponent < 0 { try @inverse() } else { self }
+  Ratio { numerator: base.numerator.pow(count), denominator: base.denominator.pow(count) }.bounded()
+}
+
+fn Ratio.bits(self) -> Int {
+  max(@numerator.magnitude.bit_length(), @denominator.bit_length())
+}
+
+// Returns none if it's over `max_bits`.
+pub fn Ratio.bounded(take self) -> Ratio? {
+  if @bits() <= max_bits { self } else { none }
+}
+
+// Returns the nearest double, or none if it's too large or too small to have a double's precision.
+pub fn Ratio.to_float(self) -> F64? {
+  nearest = try @numerator.divide_to_float(@denominator.to_integer())
+  if @is_zero() or nearest.abs() >= F64.smallest_normal() { nearest } else { none }
+}
