@@ -1,0 +1,58 @@
+// Why a request was refused, and where in its text.
+
+import unicode
+
+pub type Reason =
+  | not_utf8
+  | bad_syntax
+  | out_of_range  // A number, a power or a size is too large or too small.
+
+// The argument of the call that's at fault.
+pub type Input = from | to
+
+// A part of a text, as offsets in bytes. The byte at `end` isn't included.
+pub data Span { start: Size, end: Size }
+
+// A refusal, with all that's needed to show it to the person who typed the text.
+pub data Problem {
+  reason: Reason,
+  input: Input,
+  // The troublesome spot in that input. It's empty where something is missing.
+  span: Span,
+  // An explanation in plain words, on one line.
+  message: Text,
+  // Two lines: the input, and then carets under the spot.
+  excerpt: Text,
+}
+
+Problem is Shown {
+  fn text(self) -> Text { "{@message}\n{@excerpt}" }
+}
+
+// A refusal from code that only sees one text, and doesn't know which input that is.
+pub data Fault { reason: Reason, span: Span, message: Text }
+
+pub fn Fault.new(reason: Reason, span: Span, take message: Text) -> Fault {
+  Fault { reason, span, message }
+}
+
+pub fn Fault.located(self, input: Input, text: [u8]) -> Problem {
+  before = text.slice(0, @span.start) else panic("a fault's span is inside its text")
+  spot = text.slice(@span.start, @span.end) else panic("a fault's span is inside its text")
+  indent = " ".repeat(unicode.display_width(printable(before)))
+  carets = "^".repeat(max(unicode.display_width(printable(spot)), 1))
+  excerpt = "{printable(text)}\n{indent}{carets}"
+  Problem { reason: @reason, input, span: @span, message: @message, excerpt }
+}
+
+// Returns typed text in a form that's safe to show on one line of a terminal.
+pub fn printable(text: [u8]) -> Text {
+  var shown = ""
+  for c in text.utf8_lossy().chars {
+    shown.push_char(
+      if c.is_space() { ' ' } else if c.is_unsafe_to_print() { '\u{fffd}' } else { c }
+    )
+  }
+
+  shown
+}
