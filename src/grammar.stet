@@ -1,0 +1,122 @@
+// Reads unit text as a product of names and numbers, each to a power.
+//
+//     product = factor { ("*" | " ") factor } { "/" factor }
+//     factor  = (name | number | "(" product ")") [power]
+//
+// The first factor can be left out before a "/", as in "/min".
+
+import ./problem { Fault, Span }
+import ./ratio { Ratio }
+import ./tokens { Token }
+
+pub type Atom = name(Text) | number(Ratio)
+
+// The power includes those of the parentheses around it, so the s in "m/(s)^2" has -2.
+pub data Term { atom: Atom, power: i32, span: Span }
+
+// This keeps the parser's recursion well inside the stack of any C thread.
+pub const max_nesting = 32
+
+type Parser { tokens: List<Token>, text_size: Size, at: Size = 0 }
+
+pub fn parse(text: [u8]) -> List<Term> fails Fault {
+  var parser = Parser { tokens: tokens.split(text), text_size: text.size }
+  terms = parser.product(0)
+  if parser.peek() is some(extra) {
+    fail Fault(:bad_syntax, extra.span, "this ) has no ( before it")
+  }
+
+  terms
+}
+
+fn Parser.peek(self) -> Token? { @tokens.get(@at) }
+
+// Stops at a ")" or at the end of the text.
+fn Parser.product(edit self, depth: Size) -> List<Term> fails Fault {
+  var terms = if @peek()?.kind is some(:over) { List<Term>() } else { @factor(depth) }
+  var has_divided = false
+  while @peek() is some(token) and token.kind is not :close {
+    if @refusal_of_join(token, has_divided) is some(fault) { fail fault }
+
+    if token.kind is :times | :over { @at += 1 }
+    has_divided = token.kind is :over
+    factor = @factor(depth)
+    terms.append(if has_divided { raised(factor, -1, token.span) } else { factor })
+  }
+
+  terms
+}
+
+// Says why `token`, which is the next one, can't add another factor to a product.
+fn Parser.refusal_of_join(self, token: Token, has_divided: Bool) -> Fault? {
+  previous = @tokens.get(@at - 1)
+  next = @tokens.get(@at + 1)
+  touches = previous?.span.end == token.span.start
+  follows_number = previous?.kind is some(:number(_))
+
+  match token.kind {
+    :over if previous?.kind is some(:power(_)) and next?.kind is some(:number(_)) =>
+      Fault(:ambiguous, token.span, fraction_advice)
+    :over => none
+    :minus =>
+      Fault(:bad_syntax, token.span, "write a power with ^, as in s^-1, or a product with *")
+    :power(_) =>
+      Fault(:ambiguous, token.span, "a power of a power needs parentheses, as in (m^2)^3")
+
+    // In "s 2" it may be a power, and in "1 500 mL" it may be the rest of a number.
+    :number(_) => Fault(:ambiguous, token.span, "put *, / or ^ before this number")
+
+    // "bar(g)" isn't bars times grams.
+    :name(_) | :open if touches and not follows_number =>
+      Fault(:bad_syntax, token.span, "put *, / or a space before this")
+    else => if has_divided { Fault(:ambiguous, token.span, division_advice) } else { none }
+  }
+}
+
+const fraction_advice =
+  "this could be a fraction in the power, which isn't allowed; to divide, write (m^3)/2"
+
+const division_advice =
+  "this could be above or below the / before it; add parentheses, as in J/(kg*K) or mg/(100 mL)"
+
+fn Parser.factor(edit self, depth: Size) -> List<Term> fails Fault {
+  token = @peek() else fail Fault(
+    :bad_syntax,
+    Span { start: @text_size, end: @text_size },
+    "a unit is missing here",
+  )
+
+  @at += 1
+  terms: List<Term> = match token.kind {
+    :name(name) => [Term { atom: :name(name), power: 1, span: token.span }]
+    :number(number) => [Term { atom: :number(number), power: 1, span: token.span }]
+    :open => @group(token.span, depth)
+    else => fail Fault(:bad_syntax, token.span, "a unit should come here")
+  }
+
+  Token { kind: :power(power), span } = @peek() else return terms
+  @at += 1
+  raised(terms, power, span)
+}
+
+// Reads what follows the "(" at `open`, up to and including its ")".
+fn Parser.group(edit self, open: Span, depth: Size) -> List<Term> fails Fault {
+  if depth >= max_nesting {
+    fail Fault(:out_of_range, open, "parentheses can't go more than {max_nesting} deep")
+  }
+
+  terms = @product(depth + 1)
+  if @peek() is none { fail Fault(:bad_syntax, open, "this ( is never closed") }
+
+  @at += 1
+  terms
+}
+
+fn raised(take terms: List<Term>, power: i32, span: Span) -> List<Term> fails Fault {
+  for edit term in terms {
+    term.power = term.power.checked_mul(power)
+      else fail Fault(:out_of_range, span, "this makes a power too large")
+  }
+
+  terms
+}
