@@ -5,6 +5,7 @@ import unicode
 pub type Reason =
   | not_utf8
   | bad_syntax
+  | unknown_unit
   | ambiguous     // The text could be read in more than one way.
   | out_of_range  // A number, a power or a size is too large or too small.
 

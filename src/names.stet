@@ -1,0 +1,84 @@
+// The names that units go by, and the unit that a whole text stands for.
+
+import ./grammar { Term }
+import ./problem { Fault }
+import ./ratio { Ratio }
+import ./unit { Unit }
+
+// Each prefixed name, such as mL, has an entry of its own. So a name is never split while text is
+// read, and two units that would share a spelling clash as soon as the second is added.
+pub type Names { units: Map<Text, Unit> }
+
+pub type Prefixes = without_prefixes | with_prefixes
+
+// A spelling that already means something.
+pub data Taken { spelling: Text }
+
+// Each has its power of ten. Unicode has two characters for micro.
+const metric_prefixes: List<(Text, Int)> = [
+  ("a", -18),
+  ("f", -15),
+  ("p", -12),
+  ("n", -9),
+  ("u", -6),
+  ("\u{b5}", -6),
+  ("\u{3bc}", -6),
+  ("m", -3),
+  ("c", -2),
+  ("d", -1),
+  ("da", 1),
+  ("h", 2),
+  ("k", 3),
+  ("M", 6),
+  ("G", 9),
+  ("T", 12),
+]
+
+pub fn Names.new() -> Names { Names { units: Map() } }
+
+pub fn Names.add(edit self, name: Str, unit: Unit, prefixes: Prefixes) fails Taken {
+  entries = spellings(name, unit, prefixes)
+  for (spelling, _) in entries {
+    if @units.has(spelling) { fail Taken { spelling } }
+  }
+
+  for (spelling, meaning) in take entries { @units[spelling] = meaning }
+}
+
+fn spellings(name: Str, unit: Unit, prefixes: Prefixes) -> List<(Text, Unit)> {
+  var entries: List<(Text, Unit)> = [(name, unit)]
+  if prefixes is :without_prefixes { return entries }
+
+  for (prefix, exponent) in metric_prefixes {
+    factor = Ratio.of(10).power(exponent) else panic("a prefix is a small power of ten")
+    entries.push((prefix + name, unit.scaled(factor)))
+  }
+
+  entries
+}
+
+pub fn Names.read(self, text: [u8]) -> Unit fails Fault { @product(grammar.parse(text)) }
+
+fn Names.product(self, terms: [Term]) -> Unit fails Fault {
+  var total = Unit.number(Ratio.of(1))
+  for term in terms {
+    total = total.times(@unit_of(term), term.power) else fail Fault(
+      :out_of_range,
+      term.span,
+      "this makes the unit too large or too small to work with",
+    )
+  }
+
+  total
+}
+
+// Returns the unit that a term names, without its power.
+fn Names.unit_of(self, term: Term) -> Unit fails Fault {
+  match term.atom {
+    :name(name) =>
+      @units.get(name) else fail Fault(:unknown_unit, term.span, "\"{name}\" isn't a known unit")
+    :number(number) if number.is_zero() =>
+      fail Fault(:out_of_range, term.span, "a unit can't be zero")
+    :number(number) => Unit.number(number)
+  }
+}
