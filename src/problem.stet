@@ -6,8 +6,9 @@ pub type Reason =
   | not_utf8
   | bad_syntax
   | unknown_unit
-  | ambiguous     // The text could be read in more than one way.
-  | out_of_range  // A number, a power or a size is too large or too small.
+  | ambiguous         // The text could be read in more than one way.
+  | out_of_range      // A number, a power or a size is too large or too small.
+  | different_things  // The two units measure different things.
 
 // The argument of the call that's at fault.
 pub type Input = from | to
