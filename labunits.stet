@@ -25,6 +25,8 @@ export fn Registry.converter(self, from: [u8], to: [u8]) -> Converter fails Prob
     fault = match mismatch {
       :different_things =>
         Fault(:different_things, whole, "{opening}: they measure different things")
+      :level_and_difference =>
+        Fault(:level_and_difference, whole, "{opening}: only one of them is a difference")
       :too_far_apart => Fault(:out_of_range, whole, "{opening}: their sizes are too far apart")
     }
 

@@ -110,3 +110,35 @@ test "a batch is converted like its readings, one by one" (readings: List<F64>) 
     }
   }
 }
+
+test "being at ten degrees" {
+  expect convert(10.0, each("°C", "degC", "℃", "(°C)"), each("°F", "degF", "℉")) == 50.0
+  expect convert(10.0, "°C", "K") == 283.15
+  expect convert(10.0, "°C", "mK") == 283_150.0
+  expect convert(10.0, "°F", each("°R", "degR")) == 469.67
+  expect convert(32.0, "°F", "°C") == 0.0
+  expect convert(0.0, "K", "°F") == -459.67
+}
+
+test "warming by ten degrees" {
+  expect convert(10.0, each("Δ°C", "∆°C", "delta_degC", "ΔK", "1 °C"), "Δ°F") == 18.0
+  expect convert(10.0, "Δ°C", "ΔK") == 10.0
+}
+
+test "inside a compound unit, a scale is a difference" {
+  expect convert(10.0, each("°C/min", "Δ°C/min", "K/min"), "°F/min") == 18.0
+  expect convert(4.0, "J/(g*°C)", "J/(kg*K)") == 4000.0
+  expect convert(9.0, "µV/°C", "µV/°F") == 5.0
+}
+
+test "a level never converts to or from a difference" {
+  level = each("°C", "°F", "K", "mK", "°R", "(°C)")
+  difference = each("Δ°C", "ΔK", "delta_degF", "°C^1", "°C*s/s", "0.1 °C", "J/(J/K)")
+  expect refusal(level, difference) == "level_and_difference in to at {difference}"
+  expect refusal(difference, level) == "level_and_difference in to at {level}"
+}
+
+test "a difference mark needs a unit" {
+  text = each("Δ", "ΔΔK", "delta_", "mΔK")
+  expect refusal(text, "ΔK") == "unknown_unit in from at {text}"
+}

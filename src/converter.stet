@@ -1,21 +1,33 @@
 // Decides whether one unit converts to another, and converts readings if it does.
 
-import ./unit { Unit }
+import ./unit { Role, Unit }
 
 // Converts readings from one unit to another. It doesn't depend on the registry that made it.
-pub type Converter { factor: F64 }
+pub type Converter { factor: F64, offset: F64 }
 
-pub type Mismatch = different_things | too_far_apart
+pub type Mismatch = different_things | level_and_difference | too_far_apart
+
+table can_convert(source: Role, target: Role) -> Bool {
+  :level(_)   | :difference => false
+  :difference | :level(_)   => false
+  _           | _           => true
+}
 
 pub fn Converter.between(source: Unit, target: Unit) -> Converter fails Mismatch {
   if source.dimension != target.dimension { fail :different_things }
+  if not can_convert(source.role, target.role) { fail :level_and_difference }
 
   steps_per_base = target.size.inverse() else panic("no unit's size is zero")
-  Converter { factor: source.size.times(steps_per_base).to_float() else fail :too_far_apart }
+  factor = source.size.times(steps_per_base)
+  offset = source.zero().plus(target.zero().negated()).times(steps_per_base)
+  Converter {
+    factor: factor.to_float() else fail :too_far_apart,
+    offset: offset.to_float() else fail :too_far_apart,
+  }
 }
 
 // Converts one reading. NaN stays NaN, and a result that's too large for a double is infinite.
-export fn Converter.convert(self, reading: F64) -> F64 { reading * @factor }
+export fn Converter.convert(self, reading: F64) -> F64 { reading * @factor + @offset }
 
 // Converts a batch of readings in place.
 export simd fn Converter.convert_all(self, edit readings: [F64]) {

@@ -42,7 +42,7 @@ pub fn Dimension.times(self, other: Dimension, exponent: i32) -> Dimension? {
     }
   }
 
-  var powers = @powers
+  var powers = copy @powers
   for base, power in other.powers {
     sum = try i32.of(Int(@power_of(base)) + Int(power) * exponent)
     if sum == 0 { _ = powers.swap_remove(base) } else { powers[base] = sum }

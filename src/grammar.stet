@@ -14,19 +14,27 @@ pub type Atom = name(Text) | number(Ratio)
 // The power includes those of the parentheses around it, so the s in "m/(s)^2" has -2.
 pub data Term { atom: Atom, power: i32, span: Span }
 
+// "°C" and "(°C)" stand alone. Anything more is a compound, even "°C^1" or "2 °C".
+pub type Formula = alone(Term) | compound(List<Term>)
+
 // This keeps the parser's recursion well inside the stack of any C thread.
 pub const max_nesting = 32
 
 type Parser { tokens: List<Token>, text_size: Size, at: Size = 0 }
 
-pub fn parse(text: [u8]) -> List<Term> fails Fault {
+pub fn parse(text: [u8]) -> Formula fails Fault {
   var parser = Parser { tokens: tokens.split(text), text_size: text.size }
-  terms = parser.product(0)
-  if parser.peek() is some(extra) {
+  parser.formula()
+}
+
+fn Parser.formula(edit self) -> Formula fails Fault {
+  terms = @product(0)
+  if @peek() is some(extra) {
     fail Fault(:bad_syntax, extra.span, "this ) has no ( before it")
   }
 
-  terms
+  parts = @tokens.count(token => token.kind is not (:open | :close))
+  if parts == 1 and terms is [only] { :alone(only) } else { :compound(terms) }
 }
 
 fn Parser.peek(self) -> Token? { @tokens.get(@at) }

@@ -1,6 +1,11 @@
 // Returns each term with its power, or else the reason for the refusal and where it starts.
 fn reading(text: Str) -> Text {
-  terms = parse(text) catch fault { return "{fault.reason} at {fault.span.start}" }
+  formula = parse(text) catch fault { return "{fault.reason} at {fault.span.start}" }
+  terms: List<Term> = match formula {
+    :alone(term) => [term]
+    :compound(all) => all
+  }
+
   terms.map(term => "{text[term.span.start..term.span.end]}:{term.power}").join(" ")
 }
 
@@ -42,4 +47,9 @@ test "broken text is refused at the spot" {
 test "nesting has a limit" {
   expect reading("(".repeat(max_nesting) + "m" + ")".repeat(max_nesting)) == "m:1"
   expect reading("(".repeat(10_000)) == "out_of_range at {max_nesting}"
+}
+
+test "only parentheses leave a name standing alone" {
+  expect parse(each("°C", " (°C) ", "((°C))")) is :alone(_)
+  expect parse(each("°C^1", "(°C^-1)^-1", "1 °C", "/°C", "°C*s/s")) is :compound(_)
 }

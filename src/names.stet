@@ -57,7 +57,12 @@ fn spellings(name: Str, unit: Unit, prefixes: Prefixes) -> List<(Text, Unit)> {
   entries
 }
 
-pub fn Names.read(self, text: [u8]) -> Unit fails Fault { @product(grammar.parse(text)) }
+pub fn Names.read(self, text: [u8]) -> Unit fails Fault {
+  match grammar.parse(text) {
+    :alone(term) => @unit_of(term)
+    :compound(terms) => @product(terms)
+  }
+}
 
 fn Names.product(self, terms: [Term]) -> Unit fails Fault {
   var total = Unit.number(Ratio.of(1))
@@ -76,9 +81,26 @@ fn Names.product(self, terms: [Term]) -> Unit fails Fault {
 fn Names.unit_of(self, term: Term) -> Unit fails Fault {
   match term.atom {
     :name(name) =>
-      @units.get(name) else fail Fault(:unknown_unit, term.span, "\"{name}\" isn't a known unit")
+      @find(name) else fail Fault(:unknown_unit, term.span, "\"{name}\" isn't a known unit")
     :number(number) if number.is_zero() =>
       fail Fault(:out_of_range, term.span, "a unit can't be zero")
     :number(number) => Unit.number(number)
   }
+}
+
+// Unicode has two characters for Δ.
+const difference_marks: List<Text> = ["delta_", "\u{394}", "\u{2206}"]
+
+// Returns what follows the mark in a name such as Δ°C or delta_degC, or none if it has no mark.
+fn after_difference_mark(name: Str) -> Str? {
+  for mark in difference_marks {
+    if name.strip_prefix(mark) is some(rest) { return rest }
+  }
+
+  none
+}
+
+fn Names.find(self, name: Str) -> Unit? {
+  plain = after_difference_mark(name) else return @units.get(name)
+  @units.get(plain)?.as_difference()
 }

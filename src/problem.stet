@@ -9,6 +9,8 @@ pub type Reason =
   | ambiguous         // The text could be read in more than one way.
   | out_of_range      // A number, a power or a size is too large or too small.
   | different_things  // The two units measure different things.
+  // One unit is a level, such as °C, and the other a difference, such as Δ°C.
+  | level_and_difference
 
 // The argument of the call that's at fault.
 pub type Input = from | to

@@ -2,6 +2,7 @@
 
 import ./dimension { Base }
 import ./names { Names, Prefixes }
+import ./ratio { Ratio }
 import ./unit { Unit }
 
 // It's worked out when the library is built.
@@ -82,12 +83,21 @@ const other_units: List<(Text, Text)> = [
   ("cSt", "mm^2/s"),
 ]
 
+// Each row has a scale's names, its step, and how many hundredths of a step its zero is above
+// absolute zero.
+const temperature_scales: List<(Text, Text, Int)> = [
+  ("degC °C ℃", "K", 27_315),
+  ("degF °F ℉", "(5/9) K", 45_967),
+  ("degR °R", "(5/9) K", 0),
+]
+
 fn build() -> Names {
   var names = Names.new()
   {
     for (name, base, prefixes) in bases { names.add(name, Unit.base(base), prefixes) }
     define_all(edit names, metric_units, :with_prefixes)
     define_all(edit names, other_units, :without_prefixes)
+    define_temperatures(edit names)
   } catch _ {
     panic("each starter unit has a valid definition, and names of its own")
   }
@@ -99,5 +109,16 @@ fn define_all(edit names: Names, rows: [(Text, Text)], prefixes: Prefixes) {
   for (spellings, definition) in rows {
     unit = names.read(definition)
     for name in spellings.words() { names.add(name, unit, prefixes) }
+  }
+}
+
+fn define_temperatures(edit names: Names) {
+  // Kelvin is a level too. If it were an amount, °C would convert to K, and that to Δ°C.
+  names.add("K", Unit.base(:temperature).counted_from(Ratio.of(0)), :with_prefixes)
+
+  for (spellings, step, hundredths) in temperature_scales {
+    zero = names.read("({step})/100").in_bases(Ratio.of(hundredths))
+    scale = names.read(step).counted_from(zero)
+    for name in spellings.words() { names.add(name, scale, :without_prefixes) }
   }
 }

@@ -1,10 +1,19 @@
-// A unit: what it measures, and how much of that it is.
+// A unit: what it measures, how much of that it is, and what a reading in it stands for.
 
 import ./dimension { Base, Dimension }
 import ./ratio { Ratio }
 
+pub type Role =
+  // An ordinary unit, such as psi, whose readings may be levels or differences.
+  | amount
+  // A scale, such as °C, whose readings say where something is. It holds where the scale's zero is,
+  // in the base units.
+  | level(Ratio)
+  // A unit such as Δ°C or °C/min, whose readings say how much something changed.
+  | difference
+
 // The size is in the base units, such as grams, meters and seconds.
-pub data Unit { dimension: Dimension, size: Ratio }
+pub data Unit { dimension: Dimension, size: Ratio, role: Role = :amount }
 
 pub fn Unit.number(take size: Ratio) -> Unit { Unit { dimension: Dimension.plain_number(), size } }
 
@@ -14,10 +23,25 @@ pub fn Unit.base(take base: Base) -> Unit {
 
 pub fn Unit.scaled(self, factor: Ratio) -> Unit { Unit { ..self, size: @size.times(factor) } }
 
-// Returns this times `other` to the `power`, or none if that's too extreme to work with.
+pub fn Unit.as_difference(self) -> Unit { Unit { ..self, role: :difference } }
+
+// Returns the scale that counts in steps of this unit from `zero`, which is in the base units.
+pub fn Unit.counted_from(self, take zero: Ratio) -> Unit { Unit { ..self, role: :level(zero) } }
+
+// Returns what a reading of 0 is in the base units.
+pub fn Unit.zero(self) -> Ratio {
+  if @role is :level(zero) { zero } else { Ratio.of(0) }
+}
+
+// Returns what a reading is in the base units.
+pub fn Unit.in_bases(self, reading: Ratio) -> Ratio { reading.times(@size).plus(@zero()) }
+
+// Returns this times `other` to the `power`, or none if that's too extreme to work with. Levels
+// can't be multiplied, so a scale only brings the size of its step.
 pub fn Unit.times(self, other: Unit, power: i32) -> Unit? {
   Unit {
     dimension: try @dimension.times(other.dimension, power),
     size: try @size.times(try other.size.power(power)).bounded(),
+    role: if @role is :amount and other.role is :amount { :amount } else { :difference },
   }
 }
