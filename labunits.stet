@@ -4,8 +4,9 @@
 // any other mistake, and doesn't stop the calling program.
 
 import ./src/converter { Converter }
+import ./src/explain { Typed, explain }
 import ./src/names { Names }
-import ./src/problem { Fault, Input, Problem, Span, printable }
+import ./src/problem { Input, Problem }
 import ./src/starter { starter }
 import ./src/unit { Unit }
 
@@ -20,16 +21,7 @@ export fn Registry.converter(self, from: [u8], to: [u8]) -> Converter fails Prob
   source = @read(:from, from)
   target = @read(:to, to)
   Converter.between(source, target) catch mismatch {
-    whole = Span { start: 0, end: to.size }
-    opening = "can't convert {printable(from)} to {printable(to)}"
-    fault = match mismatch {
-      :different_things =>
-        Fault(:different_things, whole, "{opening}: they measure different things")
-      :level_and_difference =>
-        Fault(:level_and_difference, whole, "{opening}: only one of them is a difference")
-      :too_far_apart => Fault(:out_of_range, whole, "{opening}: their sizes are too far apart")
-    }
-
+    fault = explain(mismatch, Typed { text: from, unit: source }, Typed { text: to, unit: target })
     fail fault.located(:to, to)
   }
 }

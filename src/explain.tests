@@ -1,0 +1,38 @@
+import ./converter { Converter }
+
+fn why(from: Str, to: Str) -> Text {
+  source = starter.read(from)
+  target = starter.read(to)
+  _ = Converter.between(source, target) catch mismatch {
+    fault = explain(mismatch, Typed { text: from, unit: source }, Typed { text: to, unit: target })
+    return fault.message.trim_prefix("can't convert {from} to {to}: ")
+  }
+
+  "accepted"
+}
+
+test "a mismatch names what each unit measures" {
+  expect why("mbar", "mL/min") == "mbar measures pressure, but mL/min measures volume flow"
+  expect why("%", "g/L") == "% is a plain number, but g/L measures mass per volume"
+  expect why("kg/m^5", "V") == "kg/m^5 measures mass/length^5, but V measures voltage"
+}
+
+test "a mismatch names what's missing" {
+  expect why("g/L", "mM").ends_with("; they differ by a factor of molar mass")
+  expect why("mL/min", "g/s").ends_with("; they differ by a factor of mass per volume")
+  expect why("rpm", "Hz").ends_with("; they differ by a factor of angle")
+  expect why("ohm", "mS").ends_with("; one is the inverse of the other")
+}
+
+test "C and F get a reminder about degrees" {
+  expect why("C", each("F", "K")).ends_with("; for a temperature, write degC or degF")
+}
+
+test "a level and a difference are told apart" {
+  expect why("°C", "ΔK") == "°C is a level, but ΔK is a difference; {difference_advice}"
+  expect why("0.1 °C", "K") == "0.1 °C is a difference, but K is a level; {difference_advice}"
+}
+
+test "no quantity hides another" {
+  for (name, dimension) in quantities { expect quantity_name(dimension) == name }
+}
