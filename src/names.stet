@@ -1,7 +1,8 @@
 // The names that units go by, and the unit that a whole text stands for.
 
+import ./ambiguous
 import ./grammar { Term }
-import ./problem { Fault }
+import ./problem { Fault, Span }
 import ./ratio { Ratio }
 import ./unit { Unit }
 
@@ -51,7 +52,10 @@ fn spellings(name: Str, unit: Unit, prefixes: Prefixes) -> List<(Text, Unit)> {
 
   for (prefix, exponent) in metric_prefixes {
     factor = Ratio.of(10).power(exponent) else panic("a prefix is a small power of ten")
-    entries.push((prefix + name, unit.scaled(factor)))
+    spelling = prefix + name
+
+    // Otherwise giving prefixes to the henry would quietly settle what pH means.
+    if ambiguous.advice(spelling) is none { entries.push((spelling, unit.scaled(factor))) }
   }
 
   entries
@@ -80,8 +84,7 @@ fn Names.product(self, terms: [Term]) -> Unit fails Fault {
 // Returns the unit that a term names, without its power.
 fn Names.unit_of(self, term: Term) -> Unit fails Fault {
   match term.atom {
-    :name(name) =>
-      @find(name) else fail Fault(:unknown_unit, term.span, "\"{name}\" isn't a known unit")
+    :name(name) => @find(name) else fail @refusal_of(name, term.span)
     :number(number) if number.is_zero() =>
       fail Fault(:out_of_range, term.span, "a unit can't be zero")
     :number(number) => Unit.number(number)
@@ -103,4 +106,25 @@ fn after_difference_mark(name: Str) -> Str? {
 fn Names.find(self, name: Str) -> Unit? {
   plain = after_difference_mark(name) else return @units.get(name)
   @units.get(plain)?.as_difference()
+}
+
+// Says why a name has no unit. It may suggest other names, but never uses one.
+fn Names.refusal_of(self, name: Str, span: Span) -> Fault {
+  if ambiguous.advice(name) is some(advice) {
+    return Fault(:ambiguous, span, "\"{name}\" could be {advice}")
+  }
+
+  similar = @similar_to(name)
+  hint = if similar.is_empty() { "" } else { "; did you mean {similar.join(" or ")}?" }
+  Fault(:unknown_unit, span, "\"{name}\" isn't a known unit{hint}")
+}
+
+const digits = ascii_set("0123456789")
+
+// Finds the usual slips: the wrong case, and a power with no ^.
+fn Names.similar_to(self, name: Str) -> List<Text> {
+  stem = name.trim_end_chars(digits)
+  if @units.has(stem) and name.strip_prefix(stem) is some(power) { return ["{stem}^{power}"] }
+
+  @units.keys().filter(known => known.equals_no_case_ascii(name))
 }

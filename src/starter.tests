@@ -41,3 +41,22 @@ test "a spelling can't be given a second meaning" {
   expect names.add("t", starter.read("Mg"), :with_prefixes) fails Taken { spelling: "ft" }
   expect names == starter
 }
+
+fn complaint(text: Str) -> Text {
+  _ = starter.read(text) catch fault { return "{fault.reason}: {fault.message}" }
+  "accepted"
+}
+
+test "a name with several meanings is refused, with the choices" {
+  expect complaint("gal/min")
+    == `ambiguous: "gal" could be a US or an imperial gallon; write gal_us or gal_uk`
+  name = each("floz", "oz", "ton", "cal", "kcal", "hp", "mil", "ppt", "G", "pH")
+  expect starter.read(name) fails Fault { reason: :ambiguous, .. }
+}
+
+test complaint {
+  "Kg"   => `unknown_unit: "Kg" isn't a known unit; did you mean kg?`
+  "MBAR" => `unknown_unit: "MBAR" isn't a known unit; did you mean mbar or Mbar?`
+  "m/s2" => `unknown_unit: "s2" isn't a known unit; did you mean s^2?`
+  "dB"   => `unknown_unit: "dB" isn't a known unit`
+}
