@@ -5,8 +5,8 @@
 
 import ./src/converter { Converter }
 import ./src/explain { Typed, explain }
-import ./src/names { Names }
-import ./src/problem { Input, Problem }
+import ./src/names { Names, Prefixes, new_name }
+import ./src/problem { Fault, Input, Problem, Span }
 import ./src/starter { starter }
 import ./src/unit { Unit }
 
@@ -23,6 +23,31 @@ export fn Registry.converter(self, from: [u8], to: [u8]) -> Converter fails Prob
   Converter.between(source, target) catch mismatch {
     fault = explain(mismatch, Typed { text: from, unit: source }, Typed { text: to, unit: target })
     fail fault.located(:to, to)
+  }
+}
+
+// Defines a unit in terms of known ones, as "drop" is "0.05 mL". A name can be defined only once.
+export fn Registry.define(edit self, name: [u8], definition: [u8], prefixes: Prefixes)
+    fails Problem {
+  word = read_name(name)
+  @add(name, word, @read(:definition, definition), prefixes)
+}
+
+// Defines a unit for a new kind of thing, such as "cell", which converts to no unit known so far.
+export fn Registry.define_base(edit self, name: [u8], prefixes: Prefixes) fails Problem {
+  word = read_name(name)
+  @add(name, word, Unit.base(:own(word)), prefixes)
+}
+
+fn read_name(typed: [u8]) -> Text fails Problem {
+  new_name(typed) catch fault { fail fault.located(:name, typed) }
+}
+
+fn Registry.add(edit self, typed: [u8], name: Str, unit: Unit, prefixes: Prefixes) fails Problem {
+  @names.add(name, unit, prefixes) catch taken {
+    clash = if taken.spelling == name { "" } else { "\"{name}\" can't take prefixes, since " }
+    message = "{clash}\"{taken.spelling}\" is already a unit"
+    fail Fault(:name_taken, Span { start: 0, end: typed.size }, message).located(:name, typed)
   }
 }
 

@@ -142,3 +142,74 @@ test "a difference mark needs a unit" {
   text = each("Δ", "ΔΔK", "delta_", "mΔK")
   expect refusal(text, "ΔK") == "unknown_unit in from at {text}"
 }
+
+test "a lab's units work like the built-in ones" {
+  var lab = Registry.new()
+  lab.define(" drop ", "0.05 mL", :without_prefixes)
+  lab.define("U", "umol/min", :with_prefixes)
+  lab.define("drip", "drop/min", :without_prefixes)
+  expect lab.converter("drip", "mL/h").convert(1.0) == 3.0
+  expect lab.converter("mU/mL", "nkat/L").convert(3.0) == 50.0
+  expect lab.converter("kdrop", "mL") fails Problem { reason: :unknown_unit, .. }
+
+  // Another registry doesn't have it.
+  expect refusal("drop", "mL") == "unknown_unit in from at drop"
+}
+
+test "things that a lab counts don't convert to each other, or to plain numbers" {
+  var lab = Registry.new()
+  lab.define_base("cell", :with_prefixes)
+  lab.define_base("CFU", :without_prefixes)
+  expect lab.converter("Mcell/mL", "cell/uL").convert(2.0) == 2000.0
+  expect lab.converter("cell/mL", each("CFU/mL", "/mL")) fails Problem {
+    reason: :different_things,
+    ..,
+  }
+}
+
+test "a lab can settle an ambiguous name, but not by way of a prefix" {
+  var lab = Registry.new()
+  lab.define("gal", "gal_uk", :without_prefixes)
+  lab.define("pt", "gal/8", :with_prefixes)
+  expect lab.converter("gal", "L").convert(1.0) == 4.54609
+  expect lab.converter("ppt", "L") fails Problem { reason: :ambiguous, .. }
+}
+
+test "a second name for a scale is still a level, and a multiple of it is a difference" {
+  var lab = Registry.new()
+  lab.define("celsius", "°C", :with_prefixes)
+  lab.define("notch", "10 °C", :without_prefixes)
+  expect lab.converter("mcelsius", "°F").convert(10_000.0) == 50.0
+  expect lab.converter("notch", "Δ°F").convert(1.0) == 18.0
+  expect lab.converter("notch", "°F") fails Problem { reason: :level_and_difference, .. }
+}
+
+// Also checks that a refused definition leaves the registry as it was.
+fn definition_refusal(name: Str, definition: Str, prefixes: Prefixes) -> Text {
+  var lab = Registry.new()
+  lab.define(name, definition, prefixes) catch e {
+    return if lab == Registry.new() { "{e.reason} in {e.input}" } else { "changed" }
+  }
+
+  "accepted"
+}
+
+test definition_refusal {
+  "psi", "bar", :without_prefixes     => "name_taken in name"
+  "mm", "mmol", :without_prefixes     => "name_taken in name"
+  "t", "1000 kg", :with_prefixes      => "name_taken in name"
+  "t", "1000 kg", :without_prefixes   => "accepted"
+  "", "m", :without_prefixes          => "bad_name in name"
+  "2x", "m", :without_prefixes        => "bad_name in name"
+  "big drop", "mL", :without_prefixes => "bad_name in name"
+  "delta_T", "K", :without_prefixes   => "bad_name in name"
+  "loop", "2 loop", :without_prefixes => "unknown_unit in definition"
+  "nothing", "0 m", :without_prefixes => "out_of_range in definition"
+}
+
+test "definitions that square each other stop before they fill the memory" {
+  var lab = Registry.new()
+  lab.define("x0", "3", :without_prefixes)
+  for n in 1..=11 { lab.define("x{n}", "x{n - 1}^2", :without_prefixes) }
+  expect lab.define("x12", "x11^2", :without_prefixes) fails Problem { reason: :out_of_range, .. }
+}

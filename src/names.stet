@@ -4,12 +4,14 @@ import ./ambiguous
 import ./grammar { Term }
 import ./problem { Fault, Span }
 import ./ratio { Ratio }
+import ./tokens { Token }
 import ./unit { Unit }
 
 // Each prefixed name, such as mL, has an entry of its own. So a name is never split while text is
 // read, and two units that would share a spelling clash as soon as the second is added.
 pub type Names { units: Map<Text, Unit> }
 
+// Whether a unit also goes by its name after each metric prefix, as mL and kL do.
 pub type Prefixes = without_prefixes | with_prefixes
 
 // A spelling that already means something.
@@ -101,6 +103,22 @@ fn after_difference_mark(name: Str) -> Str? {
   }
 
   none
+}
+
+// Reads the name for a new unit, which has to be one that unit text can refer to.
+pub fn new_name(text: [u8]) -> Text fails Fault {
+  whole = Span { start: 0, end: text.size }
+  [Token { kind: :name(name), .. }] = tokens.split(text) else fail Fault(
+    :bad_name,
+    whole,
+    "a name is one word of letters, digits and _, with no digit first",
+  )
+
+  if after_difference_mark(name) is not none {
+    fail Fault(:bad_name, whole, "a name can't begin with Δ or delta_, which mark a difference")
+  }
+
+  name
 }
 
 fn Names.find(self, name: Str) -> Unit? {

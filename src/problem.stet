@@ -11,9 +11,11 @@ pub type Reason =
   | different_things  // The two units measure different things.
   // One unit is a level, such as °C, and the other a difference, such as Δ°C.
   | level_and_difference
+  | bad_name    // The name for a new unit isn't one that could be typed in a unit text.
+  | name_taken  // The name for a new unit, or a prefixed form of it, already means something.
 
 // The argument of the call that's at fault.
-pub type Input = from | to
+pub type Input = from | to | name | definition
 
 // A part of a text, as offsets in bytes. The byte at `end` isn't included.
 pub data Span { start: Size, end: Size }
