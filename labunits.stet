@@ -39,6 +39,15 @@ export fn Registry.define_base(edit self, name: [u8], prefixes: Prefixes) fails 
   @add(name, word, Unit.base(:own(word)), prefixes)
 }
 
+// Defines a scale with an offset. `definition` is the size of one step, and `zero` is the reading,
+// in a known unit, at which this scale reads 0. So "psig" may be "psi" from "14.696 psi".
+export fn Registry.define_scale(edit self, name: [u8], definition: [u8], zero: [u8]) fails Problem {
+  word = read_name(name)
+  step = @read(:definition, definition)
+  scale = @names.read_scale(step, zero) catch fault { fail fault.located(:zero, zero) }
+  @add(name, word, scale, :without_prefixes)
+}
+
 fn read_name(typed: [u8]) -> Text fails Problem {
   new_name(typed) catch fault { fail fault.located(:name, typed) }
 }

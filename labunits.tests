@@ -213,3 +213,46 @@ test "definitions that square each other stop before they fill the memory" {
   for n in 1..=11 { lab.define("x{n}", "x{n - 1}^2", :without_prefixes) }
   expect lab.define("x12", "x11^2", :without_prefixes) fails Problem { reason: :out_of_range, .. }
 }
+
+test "a lab's scale has its offset only when it stands alone" {
+  var lab = Registry.new()
+  lab.define_scale("barg", "bar", "1 atm")
+  expect lab.converter("barg", "kN/m^2").convert(2.0) == 301.325
+  expect lab.converter("kPa", "barg").convert(101.325).abs() < 1e-15
+  expect lab.converter("barg/s", "kPa/s").convert(2.0) == 200.0
+  expect lab.converter("Δbarg", "kPa").convert(2.0) == 200.0
+  expect lab.converter("barg", each("Δbarg", "Δbar")) fails Problem {
+    reason: :level_and_difference,
+    ..,
+  }
+}
+
+test "a scale's zero may be on another scale, and below that one's zero" {
+  var lab = Registry.new()
+  lab.define_scale("°Ré", "1.25 K", "0 °C")
+  lab.define_scale("count", "0.0625 °C", "-40 °F")
+  expect lab.converter("°Ré", "°F").convert(80.0) == 212.0
+  expect lab.converter("count", "°C").convert(800.0) == 10.0
+}
+
+fn zero_refusal(zero: Str) -> Text {
+  var lab = Registry.new()
+  lab.define_scale("probe", "K", zero) catch e {
+    return "{e.reason} in {e.input} at {zero[e.span.start..e.span.end]}"
+  }
+
+  "accepted"
+}
+
+test zero_refusal {
+  "20°C"      => "accepted"
+  "20 psi"    => "different_things in zero at 20 psi"
+  "20 Δ°C"    => "level_and_difference in zero at 20 Δ°C"
+  "20 °X"     => "unknown_unit in zero at °X"
+  "1 200 K"   => "ambiguous in zero at 200"
+  "°C"        => "bad_syntax in zero at °C"
+  "-20"       => "bad_syntax in zero at -20"
+  ""          => "bad_syntax in zero at "
+  "1e1233 K"  => "accepted"
+  "1e1233 kK" => "out_of_range in zero at 1e1233 kK"
+}

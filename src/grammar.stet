@@ -27,6 +27,22 @@ pub fn parse(text: [u8]) -> Formula fails Fault {
   parser.formula()
 }
 
+// Reads a number and then its unit, as in "-17.5 °C". The number isn't part of the unit.
+pub fn parse_reading(text: [u8]) -> (Ratio, Formula) fails Fault {
+  all = tokens.split(text)
+  is_negative = all.first()?.kind is some(:minus)
+  unsigned = if is_negative { all[1..] } else { all[..] }
+  [Token { kind: :number(number), .. }, next, ..] = unsigned else {
+    whole = Span { start: 0, end: text.size }
+    fail Fault(:bad_syntax, whole, "this needs a number and then a unit, as in 273.15 K")
+  }
+
+  if next.kind is :number(_) { fail Fault(:ambiguous, next.span, "a unit should come here") }
+
+  var parser = Parser { tokens: copy unsigned[1..], text_size: text.size }
+  (if is_negative { number.negated() } else { number }, parser.formula())
+}
+
 fn Parser.formula(edit self) -> Formula fails Fault {
   terms = @product(0)
   if @peek() is some(extra) {

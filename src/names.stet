@@ -1,7 +1,7 @@
 // The names that units go by, and the unit that a whole text stands for.
 
 import ./ambiguous
-import ./grammar { Term }
+import ./grammar { Formula, Term }
 import ./problem { Fault, Span }
 import ./ratio { Ratio }
 import ./tokens { Token }
@@ -63,8 +63,29 @@ fn spellings(name: Str, unit: Unit, prefixes: Prefixes) -> List<(Text, Unit)> {
   entries
 }
 
-pub fn Names.read(self, text: [u8]) -> Unit fails Fault {
-  match grammar.parse(text) {
+pub fn Names.read(self, text: [u8]) -> Unit fails Fault { @evaluate(grammar.parse(text)) }
+
+// Returns the scale that counts in steps of `step` from the reading in `zero`, such as "273.15 K".
+pub fn Names.read_scale(self, step: Unit, zero: [u8]) -> Unit fails Fault {
+  (reading, formula) = grammar.parse_reading(zero)
+  unit = @evaluate(formula)
+  whole = Span { start: 0, end: zero.size }
+  if unit.dimension != step.dimension {
+    fail Fault(:different_things, whole, "a scale's zero has to measure the same thing as its step")
+  }
+
+  if unit.role is :difference {
+    fail Fault(:level_and_difference, whole, "a scale's zero has to be a level, not a difference")
+  }
+
+  step.counted_from(
+    unit.in_bases(reading).bounded()
+      else fail Fault(:out_of_range, whole, "this zero has too many digits to work with")
+  )
+}
+
+fn Names.evaluate(self, formula: Formula) -> Unit fails Fault {
+  match formula {
     :alone(term) => @unit_of(term)
     :compound(terms) => @product(terms)
   }

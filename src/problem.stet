@@ -15,7 +15,7 @@ pub type Reason =
   | name_taken  // The name for a new unit, or a prefixed form of it, already means something.
 
 // The argument of the call that's at fault.
-pub type Input = from | to | name | definition
+pub type Input = from | to | name | definition | zero
 
 // A part of a text, as offsets in bytes. The byte at `end` isn't included.
 pub data Span { start: Size, end: Size }

@@ -83,12 +83,11 @@ const other_units: List<(Text, Text)> = [
   ("cSt", "mm^2/s"),
 ]
 
-// Each row has a scale's names, its step, and how many hundredths of a step its zero is above
-// absolute zero.
-const temperature_scales: List<(Text, Text, Int)> = [
-  ("degC °C ℃", "K", 27_315),
-  ("degF °F ℉", "(5/9) K", 45_967),
-  ("degR °R", "(5/9) K", 0),
+// Each row has a scale's names, its step and its zero.
+const temperature_scales: List<(Text, Text, Text)> = [
+  ("degC °C ℃", "K", "273.15 K"),
+  ("degR °R", "(5/9) K", "0 K"),
+  ("degF °F ℉", "degR", "459.67 degR"),
 ]
 
 fn build() -> Names {
@@ -116,9 +115,8 @@ fn define_temperatures(edit names: Names) {
   // Kelvin is a level too. If it were an amount, °C would convert to K, and that to Δ°C.
   names.add("K", Unit.base(:temperature).counted_from(Ratio.of(0)), :with_prefixes)
 
-  for (spellings, step, hundredths) in temperature_scales {
-    zero = names.read("({step})/100").in_bases(Ratio.of(hundredths))
-    scale = names.read(step).counted_from(zero)
+  for (spellings, step, zero) in temperature_scales {
+    scale = names.read_scale(names.read(step), zero)
     for name in spellings.words() { names.add(name, scale, :without_prefixes) }
   }
 }

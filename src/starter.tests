@@ -50,7 +50,7 @@ fn complaint(text: Str) -> Text {
 test "a name with several meanings is refused, with the choices" {
   expect complaint("gal/min")
     == `ambiguous: "gal" could be a US or an imperial gallon; write gal_us or gal_uk`
-  name = each("floz", "oz", "ton", "cal", "kcal", "hp", "mil", "ppt", "G", "pH")
+  name = each("floz", "oz", "ton", "cal", "kcal", "hp", "mil", "ppt", "G", "pH", "psig", "barg")
   expect starter.read(name) fails Fault { reason: :ambiguous, .. }
 }
 
