@@ -3,7 +3,7 @@
 // Each text is UTF-8. It's passed as bytes, so that text in another encoding gets a Problem like
 // any other mistake, and doesn't stop the calling program.
 
-import ./src/converter { Converter }
+import ./src/converter { Converter, measure_the_same, mix_level_and_difference }
 import ./src/explain { Typed, explain }
 import ./src/names { Names, Prefixes, new_name }
 import ./src/problem { Fault, Input, Problem, Span }
@@ -18,6 +18,19 @@ export fn Registry.new() -> Registry { Registry { names: starter } }
 
 // Returns a converter for readings in `from` that are wanted in `to`, or explains why there's none.
 export fn Registry.converter(self, from: [u8], to: [u8]) -> Converter fails Problem {
+  // There's a converter only if both texts were understood, and their units go together.
+  claim if succeeds {
+    measure_the_same(@names.read(from), @names.read(to))
+      and not mix_level_and_difference(@names.read(from), @names.read(to))
+  }
+
+  // Units that go together are refused only if a double can't hold the conversion.
+  claim if @names.read(from) returns a and @names.read(to) returns b {
+    if measure_the_same(a, b) and not mix_level_and_difference(a, b) {
+      succeeds or fails Problem { reason: :out_of_range, .. }
+    }
+  }
+
   source = @read(:from, from)
   target = @read(:to, to)
   Converter.between(source, target) catch mismatch {

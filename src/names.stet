@@ -85,6 +85,9 @@ pub fn Names.read_scale(self, step: Unit, zero: [u8]) -> Unit fails Fault {
 }
 
 fn Names.evaluate(self, formula: Formula) -> Unit fails Fault {
+  // No offset gets into a compound unit.
+  claim if succeeds and formula is :compound(_) { result.role is not :level(_) }
+
   match formula {
     :alone(term) => @unit_of(term)
     :compound(terms) => @product(terms)
@@ -92,6 +95,15 @@ fn Names.evaluate(self, formula: Formula) -> Unit fails Fault {
 }
 
 fn Names.product(self, terms: [Term]) -> Unit fails Fault {
+  // Every name in it is known, and one scale or difference among them makes it a difference.
+  claim if succeeds {
+    every term in terms {
+      if term.atom is :name(name) {
+        @find(name) is some(part) and (part.role is :amount or result.role is :difference)
+      }
+    }
+  }
+
   var total = Unit.number(Ratio.of(1))
   for term in terms {
     total = total.times(@unit_of(term), term.power) else fail Fault(
