@@ -12,6 +12,9 @@ import ./src/unit { Unit }
 
 // The units that a lab knows.
 pub type Registry { names: Names }
+  // A name that meant something never comes to mean anything else.
+  claim every method { @names.keeps_meanings_of(old @names) }
+  claim every method { if fails { identical(self, old self) } }
 
 // Makes a registry of the well-known units.
 export fn Registry.new() -> Registry { Registry { names: starter } }

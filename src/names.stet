@@ -1,6 +1,7 @@
 // The names that units go by, and the unit that a whole text stands for.
 
 import ./ambiguous
+import ./dimension { Base }
 import ./grammar { Formula, Term }
 import ./problem { Fault, Span }
 import ./ratio { Ratio }
@@ -39,7 +40,14 @@ const metric_prefixes: List<(Text, Int)> = [
 
 pub fn Names.new() -> Names { Names { units: Map() } }
 
+pub spec fn Names.keeps_meanings_of(self, earlier: Names) -> Bool {
+  every name: Text { earlier.find(name) is none or identical(@find(name), earlier.find(name)) }
+}
+
 pub fn Names.add(edit self, name: Str, unit: Unit, prefixes: Prefixes) fails Taken {
+  claim @keeps_meanings_of(old self)
+  claim if fails { identical(self, old self) }
+
   entries = spellings(name, unit, prefixes)
   for (spelling, _) in entries {
     if @units.has(spelling) { fail Taken { spelling } }
@@ -94,6 +102,14 @@ fn Names.evaluate(self, formula: Formula) -> Unit fails Fault {
   }
 }
 
+spec fn Names.power_in(self, term: Term, base: Base) -> Int {
+  if term.atom is :name(name) and @find(name) is some(unit) {
+    unit.dimension.power_of(base) * term.power
+  } else {
+    0
+  }
+}
+
 fn Names.product(self, terms: [Term]) -> Unit fails Fault {
   // Every name in it is known, and one scale or difference among them makes it a difference.
   claim if succeeds {
@@ -104,8 +120,17 @@ fn Names.product(self, terms: [Term]) -> Unit fails Fault {
     }
   }
 
+  // It measures what its terms do together.
+  claim if succeeds {
+    every base: Base { result.dimension.power_of(base) == terms.sum(term => @power_in(term, base)) }
+  }
+
   var total = Unit.number(Ratio.of(1))
-  for term in terms {
+  for at, term in terms {
+    invariant every base: Base {
+      total.dimension.power_of(base) == terms[..at].sum(done => @power_in(done, base))
+    }
+
     total = total.times(@unit_of(term), term.power) else fail Fault(
       :out_of_range,
       term.span,
