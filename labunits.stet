@@ -3,6 +3,9 @@
 // Each text is UTF-8. It's passed as bytes, so that text in another encoding gets a Problem like
 // any other mistake, and doesn't stop the calling program.
 
+// A panic would abort the calling program.
+must only panic explicitly
+
 import ./src/converter { Converter, measure_the_same, mix_level_and_difference }
 import ./src/explain { Typed, explain }
 import ./src/names { Names, Prefixes, new_name }
@@ -14,7 +17,9 @@ import ./src/unit { Unit }
 pub type Registry { names: Names }
   // A name that meant something never comes to mean anything else.
   claim every method { @names.keeps_meanings_of(old @names) }
-  claim every method { if fails { identical(self, old self) } }
+  claim every method {
+    if fails { identical(self, old self) }
+  }
 
 // Makes a registry of the well-known units.
 export fn Registry.new() -> Registry { Registry { names: starter } }

@@ -41,7 +41,9 @@ const metric_prefixes: List<(Text, Int)> = [
 pub fn Names.new() -> Names { Names { units: Map() } }
 
 pub spec fn Names.keeps_meanings_of(self, earlier: Names) -> Bool {
-  every name: Text { earlier.find(name) is none or identical(@find(name), earlier.find(name)) }
+  every name: Text {
+    earlier.find(name) is none or identical(@find(name), earlier.find(name))
+  }
 }
 
 pub fn Names.add(edit self, name: Str, unit: Unit, prefixes: Prefixes) fails Taken {
@@ -122,7 +124,9 @@ fn Names.product(self, terms: [Term]) -> Unit fails Fault {
 
   // It measures what its terms do together.
   claim if succeeds {
-    every base: Base { result.dimension.power_of(base) == terms.sum(term => @power_in(term, base)) }
+    every base: Base {
+      result.dimension.power_of(base) == terms.sum(term => @power_in(term, base))
+    }
   }
 
   var total = Unit.number(Ratio.of(1))
