@@ -26,6 +26,8 @@ export fn Registry.new() -> Registry { Registry { names: starter } }
 
 // Returns a converter for readings in `from` that are wanted in `to`, or explains why there's none.
 export fn Registry.converter(self, from: [u8], to: [u8]) -> Converter fails Problem {
+  claim terminates
+
   // There's a converter only if both texts were understood, and their units go together.
   claim if succeeds {
     measure_the_same(@names.read(from), @names.read(to))

@@ -57,9 +57,13 @@ fn Parser.peek(self) -> Token? { @tokens.get(@at) }
 
 // Stops at a ")" or at the end of the text.
 fn Parser.product(edit self, depth: Size) -> List<Term> fails Fault {
+  claim @tokens.size == old @tokens.size and @at >= old @at
+
   var terms = if @peek()?.kind is some(:over) { List<Term>() } else { @factor(depth) }
   var has_divided = false
   while @peek() is some(token) and token.kind is not :close {
+    decreases @tokens.size - @at
+
     if @refusal_of_join(token, has_divided) is some(fault) { fail fault }
 
     if token.kind is :times | :over { @at += 1 }
@@ -104,6 +108,8 @@ const division_advice =
   "this could be above or below the / before it; add parentheses, as in J/(kg*K) or mg/(100 mL)"
 
 fn Parser.factor(edit self, depth: Size) -> List<Term> fails Fault {
+  claim @tokens.size == old @tokens.size and @at >= old @at + Int(succeeds)
+
   token = @peek() else fail Fault(
     :bad_syntax,
     Span { start: @text_size, end: @text_size },

@@ -49,19 +49,26 @@ pub spec fn Names.keeps_meanings_of(self, earlier: Names) -> Bool {
 pub fn Names.add(edit self, name: Str, unit: Unit, prefixes: Prefixes) fails Taken {
   claim @keeps_meanings_of(old self)
   claim if fails { identical(self, old self) }
+  claim if succeeds { @units.get(name) is some(added) and identical(added, unit) }
 
-  entries = spellings(name, unit, prefixes)
+  if @units.has(name) { fail Taken { spelling: name } }
+
+  entries = if prefixes is :with_prefixes { prefixed_forms(name, unit) } else { [] }
   for (spelling, _) in entries {
     if @units.has(spelling) { fail Taken { spelling } }
   }
 
-  for (spelling, meaning) in take entries { @units[spelling] = meaning }
+  for (spelling, meaning) in entries {
+    invariant every known, earlier in old @units { identical(@units.get(known), earlier) }
+
+    @units[spelling] = meaning
+  }
+
+  @units[name] = unit
 }
 
-fn spellings(name: Str, unit: Unit, prefixes: Prefixes) -> List<(Text, Unit)> {
-  var entries: List<(Text, Unit)> = [(name, unit)]
-  if prefixes is :without_prefixes { return entries }
-
+fn prefixed_forms(name: Str, unit: Unit) -> List<(Text, Unit)> {
+  var entries = List<(Text, Unit)>()
   for (prefix, exponent) in metric_prefixes {
     factor = Ratio.of(10).power(exponent) else panic("a prefix is a small power of ten")
     spelling = prefix + name

@@ -22,10 +22,12 @@ pub fn split(typed: [u8]) -> List<Token> fails Fault {
 
   var input = scan.new(text), tokens = List<Token>()
   loop {
+    decreases input.remaining()
+
     _ = input.eat_chars_while(is_gap)
     start = input.offset()
-    first = input.peek() else return tokens
-    kind = read_token(edit input, first)
+    first = input.next() else return tokens
+    kind = read_token(edit input, start, first)
     tokens.push(Token { kind, span: since(input, start) })
   }
 }
@@ -39,18 +41,25 @@ fn starts_name(c: Char) -> Bool {
 
 fn since(input: Scanner, start: Size) -> Span { Span { start, end: input.offset() } }
 
-fn read_token(edit input: Scanner, first: Char) -> Kind fails Fault {
+// This and the functions below begin just after a token's first character, which is at `start`.
+fn read_token(edit input: Scanner, start: Size, first: Char) -> Kind fails Fault {
+  claim input.remaining() <= old input.remaining()
+
   if starts_name(first) {
-    return :name(input.eat_chars_while(c => starts_name(c) or c.is_digit()))
+    _ = input.eat_chars_while(c => starts_name(c) or c.is_digit())
+    return :name(input.text_since(start))
   }
 
-  if first.is_digit() or is_at_fraction(input) { return :number(read_number(edit input)) }
-  if first == '^' { return :power(read_power(edit input)) }
-  if first == '⁻' or raised_digits.has(first) { return :power(read_raised_power(edit input)) }
+  if first.is_digit() or (first == '.' and input.rest.bytes is ['0'..='9', ..]) {
+    return :number(read_number(edit input, start, first))
+  }
 
-  start = input.offset()
-  _ = input.next()
+  if first == '⁻' or raised_digits.has(first) {
+    return :power(read_raised_power(edit input, start, first))
+  }
+
   match first {
+    '^' => :power(read_power(edit input, start))
     '*' | '·' | '⋅' | '×' => :times
     '/' => :over
     '-' | '−' => :minus
@@ -71,10 +80,10 @@ fn is_at_exponent(input: Scanner) -> Bool {
 }
 
 // Reads a number such as 12, .5 or 1.602e-19.
-fn read_number(edit input: Scanner) -> Ratio fails Fault {
-  start = input.offset()
-  whole = input.eat_while(digits)
-  fraction = if is_at_fraction(input) and input.eat(".") { input.eat_while(digits) } else { "" }
+fn read_number(edit input: Scanner, start: Size, first: Char) -> Ratio fails Fault {
+  input.skip_while(digits)
+  if first != '.' and is_at_fraction(input) and input.eat(".") { input.skip_while(digits) }
+  (whole, fraction) = input.text_since(start).cut('.')
 
   var exponent: i32? = 0
   if is_at_exponent(input) {
@@ -82,7 +91,7 @@ fn read_number(edit input: Scanner) -> Ratio fails Fault {
     exponent = signed(read_sign(edit input), input.eat_while(digits))
   }
 
-  decimal(whole, fraction, exponent) else fail Fault(
+  decimal(whole, fraction else "", exponent) else fail Fault(
     :out_of_range,
     since(input, start),
     "this number has too many digits to work with",
@@ -94,9 +103,7 @@ fn decimal(whole: Str, fraction: Str, exponent: i32?) -> Ratio? {
 }
 
 // Reads a power such as ^2, ^-1 or ^(-1).
-fn read_power(edit input: Scanner) -> i32 fails Fault {
-  start = input.offset()
-  _ = input.next()
+fn read_power(edit input: Scanner, start: Size) -> i32 fails Fault {
   _ = input.eat_chars_while(is_gap)
   is_open = input.eat("(")
   is_negative = read_sign(edit input)
@@ -110,15 +117,14 @@ fn read_power(edit input: Scanner) -> i32 fails Fault {
 }
 
 // Reads a power such as ² or ⁻¹.
-fn read_raised_power(edit input: Scanner) -> i32 fails Fault {
-  start = input.offset()
-  is_negative = input.eat("⁻")
+fn read_raised_power(edit input: Scanner, start: Size, first: Char) -> i32 fails Fault {
+  _ = input.eat_chars_while(c => raised_digits.has(c))
   var written = ""
-  for c in input.eat_chars_while(c => raised_digits.has(c)).chars {
-    written.add_int(raised_digits.find(c) else panic("only raised digits were read"))
+  for c in input.text_since(start).chars {
+    if raised_digits.find(c) is some(digit) { written.add_int(digit) }
   }
 
-  to_power(is_negative, written, since(input, start))
+  to_power(first == '⁻', written, since(input, start))
 }
 
 fn to_power(is_negative: Bool, written: Str, span: Span) -> i32 fails Fault {
