@@ -256,3 +256,9 @@ test zero_refusal {
   "1e1233 K"  => "accepted"
   "1e1233 kK" => "out_of_range in zero at 1e1233 kK"
 }
+
+test "an offset that a double can't hold is refused" {
+  var lab = Registry.new()
+  lab.define_scale("far", "K", "1e400 K")
+  expect lab.converter("far", "K") fails Problem { reason: :out_of_range, .. }
+}

@@ -31,3 +31,8 @@ test "a formula has one division at most" {
   expect product([(:own("cell"), 1), (:length, -3)]).formula() == "cell/length^3"
   expect product([(:time, -2), (:mass, 1), (:length, -1)]).formula() == "mass/(length*time^2)"
 }
+
+test "a formula names each base" {
+  factors: List<(Base, i8)> = [(:current, 1), (:substance, 1), (:luminosity, 1), (:angle, 1)]
+  expect product(factors).formula() == "angle*current*luminosity*substance"
+}

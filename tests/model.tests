@@ -1,0 +1,174 @@
+// Compares the library with a plain model on generated units, and feeds it text that's nearly
+// right.
+
+import ../labunits { Registry }
+import ../src/problem { Problem }
+
+// The model's own units, in kilograms, meters, seconds and kelvins.
+table Known  | text: Str | size: F64          | powers: [Int; 4] | zero: F64? {
+  pound      | "lb"      | 0.45359237         | [1, 0, 0, 0]     | none
+  milligram  | "mg"      | 1e-6               | [1, 0, 0, 0]     | none
+  inch       | "in"      | 0.0254             | [0, 1, 0, 0]     | none
+  microliter | "µL"      | 1e-9               | [0, 3, 0, 0]     | none
+  minute     | "min"     | 60.0               | [0, 0, 1, 0]     | none
+  kilohertz  | "kHz"     | 1000.0             | [0, 0, -1, 0]    | none
+  psi        | "psi"     | 6894.757293168362  | [1, -1, -2, 0]   | none
+  millibar   | "mbar"    | 100.0              | [1, -1, -2, 0]   | none
+  kelvin     | "K"       | 1.0                | [0, 0, 0, 1]     | 0.0
+  celsius    | "°C"      | 1.0                | [0, 0, 0, 1]     | 273.15
+  fahrenheit | "degF"    | 0.5555555555555556 | [0, 0, 0, 1]     | 255.37222222222223
+  warming    | "Δ°F"     | 0.5555555555555556 | [0, 0, 0, 1]     | none
+}
+
+type Power = Int where -2 <= it <= 2
+type Step = times(Known) | over(Known) | raise(Power)
+type Steps = List<Step> where it.size <= 4
+data Model { text: Text, size: F64, powers: [Int; 4], zero: F64? }
+
+fn model(first: Known, steps: [Step]) -> Model {
+  var unit = Model { text: first.text, size: first.size, powers: first.powers, zero: first.zero }
+  for step in steps {
+    unit.zero = none
+    match step {
+      :times(other) => {
+        unit.text = "({unit.text})*{other.text}"
+        unit.size *= other.size
+        for i in 0..4 { unit.powers[i] += other.powers[i] }
+      }
+      :over(other) => {
+        unit.text = "{unit.text}/{other.text}"
+        unit.size /= other.size
+        for i in 0..4 { unit.powers[i] -= other.powers[i] }
+      }
+      :raise(power) => {
+        unit.text = "({unit.text})^{power}"
+        unit.size = unit.size.powi(power)
+        for i in 0..4 { unit.powers[i] *= power }
+      }
+    }
+  }
+
+  unit
+}
+
+fn agrees(lab: Registry, source: Model, target: Model, reading: F64) -> Bool {
+  is_alike = source.powers == target.powers
+  is_mixed = (source.zero is none) != (target.zero is none)
+  converter = lab.converter(source.text, target.text) catch e {
+    return if is_alike {
+      is_mixed and e.reason is :level_and_difference
+    } else {
+      e.reason is :different_things
+    }
+  }
+
+  scaled = reading * source.size / target.size
+  offset = ((source.zero else 0.0) - (target.zero else 0.0)) / target.size
+  error = (converter.convert(reading) - (scaled + offset)).abs()
+  is_alike and not is_mixed and error <= 1e-13 * (scaled.abs() + offset.abs())
+}
+
+test "every pair of units agrees with the model" {
+  lab = Registry.new()
+  for a in Known.all {
+    for b in Known.all { expect agrees(lab, model(a, []), model(b, []), -37.5) }
+  }
+}
+
+test "compound units agree with the model" (
+  a: Known,
+  a_steps: Steps,
+  b: Known,
+  b_steps: Steps,
+  reading: i16,
+) {
+  lab = Registry.new()
+  source = model(a, a_steps)
+  expect agrees(lab, source, model(b, b_steps), F64(reading))
+
+  // Two drawn units seldom measure the same thing, so it's also converted to the base units.
+  [kg, m, s, k] = source.powers
+  bases = Model { text: "kg^{kg} m^{m} s^{s} K^{k}", size: 1.0, powers: source.powers, zero: none }
+  expect agrees(lab, source, bases, F64(reading)) and agrees(lab, bases, source, F64(reading))
+}
+
+const pieces: List<Text> = [
+  "m",
+  "°C",
+  "K",
+  "Δ",
+  "µ",
+  "x",
+  "e",
+  "0",
+  "2",
+  "999",
+  ".",
+  "^",
+  "-",
+  "⁻",
+  "²",
+  "*",
+  "/",
+  "(",
+  ")",
+  " ",
+  "\n",
+  "米",
+  "\u{301}",
+]
+
+fn text_of(picks: [u8]) -> Text { picks.map(pick => pieces[pick % pieces.size]).join("") }
+
+fn is_well_formed(problem: Problem, size: Int) -> Bool {
+  problem.span.start <= problem.span.end <= size
+    and not problem.message.has_controls()
+    and problem.excerpt.count("\n") == 1
+    and problem.excerpt.ends_with("^")
+}
+
+fn try_everywhere(text: [u8]) -> Bool {
+  var lab = Registry.new()
+  _ = lab.converter(text, text) catch e {
+    if not is_well_formed(e, text.size) { return false }
+  }
+
+  _ = lab.converter("m", text) catch e {
+    if not is_well_formed(e, text.size) { return false }
+  }
+
+  lab.define("lab_unit", text, :with_prefixes) catch e {
+    if not is_well_formed(e, text.size) { return false }
+  }
+
+  lab.define_scale("lab_scale", "K", text) catch e {
+    if not is_well_formed(e, text.size) { return false }
+  }
+
+  lab.define_base(text, :with_prefixes) catch e {
+    if not is_well_formed(e, text.size) { return false }
+  }
+
+  true
+}
+
+test "any text is accepted, or refused with a spot inside it" (picks: List<u8>, bytes: List<u8>) {
+  expect try_everywhere(text_of(picks)) and try_everywhere(bytes)
+}
+
+test "so is every text of up to three pieces" {
+  lab = Registry.new()
+  for a in pieces {
+    for b in pieces {
+      for c in pieces {
+        text = a + b + c
+        converter = lab.converter(text, text) catch e {
+          expect is_well_formed(e, text.size)
+          continue
+        }
+
+        expect converter.convert(0.1) == 0.1
+      }
+    }
+  }
+}
