@@ -10,3 +10,11 @@ compile() {
 
 compile checks
 dist/checks
+
+compile acquire
+dist/acquire | diff hosts/c/session.txt -
+test "$(dist/acquire psi mbar 1 14.5)" = "68.94757 999.7398 mbar"
+
+code=0
+dist/acquire mbar mL/min 1 > /dev/null || code=$?
+test "$code" = 1
