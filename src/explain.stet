@@ -107,8 +107,11 @@ fn missing_link(source: Dimension, target: Dimension) -> Text {
   ""
 }
 
-// Someone who types C or F has often left out a degree sign.
+const separators = ascii_set(" */()")
+
+// Someone who types C/min or "deg F" seldom means coulombs or farads.
 fn letter_hint(source: Typed, target: Typed) -> Text {
-  has_letter = [source.shown(), target.shown()].any(text => text is "C" | "F")
+  both = "{source.shown()} {target.shown()}"
+  has_letter = both.split_in(separators).any(word => word is "C" | "F")
   if has_letter { "; for a temperature, write degC or degF" } else { "" }
 }

@@ -25,7 +25,8 @@ test "a mismatch names what's missing" {
 }
 
 test "C and F get a reminder about degrees" {
-  expect why("C", each("F", "K")).ends_with("; for a temperature, write degC or degF")
+  expect why(each("C", "deg C", "C/min"), each("F", "K"))
+    .ends_with("; for a temperature, write degC or degF")
 }
 
 test "a level and a difference are told apart" {
