@@ -79,6 +79,73 @@ static void threads_can_share_a_registry(labunits_Registry *lab) {
   for (int i = 0; i < 4; i++) CHECK(pthread_join(threads[i], NULL) == 0);
 }
 
+// Returns `count` copies of `part` and then `last`, in memory that the caller frees.
+static char *repeated(const char *part, size_t count, const char *last) {
+  size_t size = strlen(part);
+  char *text = malloc(size * count + strlen(last) + 1);
+  CHECK(text != NULL);
+  for (size_t i = 0; i < count; i++) memcpy(text + i * size, part, size);
+  strcpy(text + count * size, last);
+  return text;
+}
+
+static void expect_refusal(const labunits_Registry *lab, char *from, labunits_Reason reason) {
+  labunits_Problem problem = refused(lab, from, "m");
+  CHECK(problem.reason == reason);
+  labunits_drop_Problem(&problem);
+  free(from);
+}
+
+static void *read_huge_texts(void *lab) {
+  char *text = repeated("(in/ft)*12*", 100000, "km");
+  labunits_Converter converter = accepted(lab, text, "m");
+  CHECK(labunits_Converter_convert(&converter, 2) == 2000);
+  labunits_drop_Converter(&converter);
+  free(text);
+
+  expect_refusal(lab, repeated("(", 1000000, "m"), labunits_Reason_out_of_range);
+  expect_refusal(lab, repeated("9", 1000000, "m"), labunits_Reason_out_of_range);
+  expect_refusal(lab, repeated("in*", 300000, "m"), labunits_Reason_out_of_range);
+  expect_refusal(lab, repeated("µ", 500000, "m"), labunits_Reason_unknown_unit);
+  return NULL;
+}
+
+static void a_megabyte_of_text_is_read_on_a_small_stack(labunits_Registry *lab) {
+  pthread_attr_t small;
+  pthread_t thread;
+  CHECK(pthread_attr_init(&small) == 0 && pthread_attr_setstacksize(&small, 256 << 10) == 0);
+  CHECK(pthread_create(&thread, &small, read_huge_texts, lab) == 0);
+  CHECK(pthread_join(thread, NULL) == 0 && pthread_attr_destroy(&small) == 0);
+}
+
+static void a_large_batch_is_converted_to_its_end(const labunits_Registry *lab) {
+  size_t count = 10000003;
+  double *readings = malloc(count * sizeof *readings);
+  CHECK(readings != NULL);
+  for (size_t i = 0; i < count; i++) readings[i] = i;
+
+  labunits_Converter converter = accepted(lab, "°C", "°F");
+  labunits_Converter_convert_all(&converter, (labunits_MutableF64Slice){readings, count});
+  for (size_t i = 0; i < count; i++) CHECK(near(readings[i], i * 9.0 / 5 + 32));
+  labunits_drop_Converter(&converter);
+  free(readings);
+}
+
+static void a_lab_can_have_many_units(labunits_Registry *lab) {
+  char name[32], definition[32] = "mL";
+  for (int i = 0; i < 5000; i++) {
+    snprintf(name, sizeof name, "vial%d", i);
+    labunits_NothingOrProblem defined =
+        labunits_Registry_define(lab, bytes(name), bytes(definition), labunits_Prefixes_with_prefixes);
+    CHECK(defined.kind == labunits_NothingOrProblem_ok);
+    strcpy(definition, name);
+  }
+
+  labunits_Converter converter = accepted(lab, "kvial4999", "L");
+  CHECK(labunits_Converter_convert(&converter, 3) == 3);
+  labunits_drop_Converter(&converter);
+}
+
 int main(void) {
   a_converter_outlives_its_registry();
 
@@ -87,5 +154,8 @@ int main(void) {
   a_problem_points_at_the_spot(&lab);
   latin_1_is_a_problem_and_not_a_crash(&lab);
   threads_can_share_a_registry(&lab);
+  a_megabyte_of_text_is_read_on_a_small_stack(&lab);
+  a_large_batch_is_converted_to_its_end(&lab);
+  a_lab_can_have_many_units(&lab);
   labunits_drop_Registry(&lab);
 }
