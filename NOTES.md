@@ -18,3 +18,20 @@
 5. **My own units never change the others.** A name that worked before a definition means the same
    after it, and a definition that's refused changes nothing.
 6. **Nothing that I type takes the acquisition program down.**
+
+## Other rules
+- Units measure the same thing if their powers of the base quantities agree. So `N*m` converts to `J`,
+  and `g/kg` to `%` or `mL/L`.
+- Angle is a base quantity. So `rpm` converts to `rad/s` and `rev/s`, but not to `Hz`.
+- A number makes a unit a compound, so `0.1 °C` is a difference. An instrument that reports a
+  temperature in tenths of a degree needs a scale of its own, with that step and the zero `0 °C`.
+- An ordinary unit such as `psi` converts both to a lab's scale, as an absolute level, and to a
+  difference. Only temperatures always say which they are.
+- A name can't be defined twice, or removed. A unit can't take prefixes if one of the prefixed names
+  is taken, as `ft` is for `t`. A lab's scale takes none.
+- A lab may define an ambiguous name such as `gal`, but a prefix never does that for it.
+- A mismatch is the fault of neither text, so its spot is the whole of the wanted unit.
+- A reading that's NaN or infinite stays so, and one that outgrows a double becomes infinite.
+- These are refused as out of range: a unit of size zero, parentheses more than 32 deep, a power
+  outside 32 bits, an exact size of more than 4,096 bits, and a factor or an offset that a double
+  can't hold with its full precision.
