@@ -87,7 +87,9 @@ Case matters. Text with two readings is refused, such as `J/kg*K`, `mg/100 mL`, 
 - The starter units, against published factors, and the sizes, zeros and arithmetic of conversions,
   against a plain model. Sizes are exact fractions, and a converter's factor and offset are each
   rounded once.
-- The C interface, with several threads, a megabyte of text and ten million readings.
+- Which conversions are out of range.
+- The C interface, with several threads, a megabyte of text on a 256 KB stack, and ten million
+  readings.
 
 Seven assumptions are checked at run time, such as that no unit's size is zero and that an error's
 spot is inside its text. Generated text has broken none. A broken one would abort the program, as

@@ -17,7 +17,7 @@ pub data Term { atom: Atom, power: i32, span: Span }
 // "°C" and "(°C)" stand alone. Anything more is a compound, even "°C^1" or "2 °C".
 pub type Formula = alone(Term) | compound(List<Term>)
 
-// This keeps the parser's recursion well inside the stack of any C thread.
+// The parser recurses on the calling thread's stack, so typed text mustn't set its depth.
 pub const max_nesting = 32
 
 type Parser { tokens: List<Token>, text_size: Size, at: Size = 0 }
