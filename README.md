@@ -81,6 +81,10 @@ Case matters. Text with two readings is refused, such as `J/kg*K`, `mg/100 mL`, 
 - Asking for a converter always comes to an end, and no typed text can put an index out of range in
   the library's own code.
 
+The C header lists the claims too. In the header of a plain `stet build`, all are "not proved", since
+a build runs no proofs. In a release's, that's said only of the two `every method` claims on the
+registry. They are proved, and the same header lists them as proved under each `define` call.
+
 ## What's only tested
 
 - Parsing text into terms, the spots and words of errors, and which names are ambiguous.

@@ -14,6 +14,10 @@ import ./src/starter { starter }
 import ./src/unit { Unit }
 
 // The units that a lab knows.
+//
+// The two claims here bind every call that edits a registry, even one that's added later, and the
+// prover proves them. But the C header lists a claim of this form as not proved, even in a release,
+// so each such call states them again, and a release's header lists those as proved.
 pub type Registry { names: Names }
   // A name that meant something never comes to mean anything else.
   claim every method { @names.keeps_meanings_of(old @names) }
@@ -52,12 +56,18 @@ export fn Registry.converter(self, from: [u8], to: [u8]) -> Converter fails Prob
 // Defines a unit in terms of known ones, as "drop" is "0.05 mL". A name can be defined only once.
 export fn Registry.define(edit self, name: [u8], definition: [u8], prefixes: Prefixes)
     fails Problem {
+  claim @names.keeps_meanings_of(old @names)
+  claim if fails { identical(self, old self) }
+
   word = read_name(name)
   @add(name, word, @read(:definition, definition), prefixes)
 }
 
 // Defines a unit for a new kind of thing, such as "cell", which converts to no unit known so far.
 export fn Registry.define_base(edit self, name: [u8], prefixes: Prefixes) fails Problem {
+  claim @names.keeps_meanings_of(old @names)
+  claim if fails { identical(self, old self) }
+
   word = read_name(name)
   @add(name, word, Unit.base(:own(word)), prefixes)
 }
@@ -65,6 +75,9 @@ export fn Registry.define_base(edit self, name: [u8], prefixes: Prefixes) fails 
 // Defines a scale with an offset. `definition` is the size of one step, and `zero` is the reading,
 // in a known unit, at which this scale reads 0. So "psig" may be "psi" from "14.696 psi".
 export fn Registry.define_scale(edit self, name: [u8], definition: [u8], zero: [u8]) fails Problem {
+  claim @names.keeps_meanings_of(old @names)
+  claim if fails { identical(self, old self) }
+
   word = read_name(name)
   step = @read(:definition, definition)
   scale = @names.read_scale(step, zero) catch fault { fail fault.located(:zero, zero) }
