@@ -25,6 +25,8 @@ test reading {
 test "text that has two readings is refused" {
   expect reading("J/kg*K") == "ambiguous at 4"
   expect reading("J/kg K") == "ambiguous at 5"
+  expect reading(each("mL/min/kg*h", "mL/min/kg×h")) == "ambiguous at 9"
+  expect reading("mL/min/kg h") == "ambiguous at 10"
   expect reading("mg/100mL") == "ambiguous at 6"
   expect reading("V/Hz^1/2") == "ambiguous at 6"
   expect reading("m^2^3") == "ambiguous at 3"
@@ -45,6 +47,7 @@ test "broken text is refused at the spot" {
 }
 
 test "nesting has a limit" {
+  expect max_nesting == 32
   expect reading("(".repeat(max_nesting) + "m" + ")".repeat(max_nesting)) == "m:1"
   expect reading("(".repeat(10_000)) == "out_of_range at {max_nesting}"
 }

@@ -1,0 +1,170 @@
+// Compares the parser with a plain statement of the grammar, on every short text. The statement
+// has no recursion and no state: it judges each piece by looking at the pieces around it.
+
+import ../src/grammar { Term, parse }
+import ../src/problem { Reason, Span }
+
+table Piece   | text: Str {
+  name        | "m"
+  spaced_name | " m"
+  number      | " 2"
+  cubed       | "^3"
+  times       | "*"
+  over        | "/"
+  minus       | "-"
+  open        | "("
+  spaced_open | " ("
+  close       | ")"
+}
+
+type Verdict = alone(Span) | compound(List<(Span, Int)>) | refused(Reason, Span)
+
+fn Piece.is_atom(self) -> Bool { self is :name | :spaced_name | :number }
+fn Piece.opens(self) -> Bool { self is :open | :spaced_open }
+fn Piece.ends_factor(self) -> Bool { @is_atom() or self is :cubed | :close }
+
+fn text_of(pieces: [Piece]) -> Text { pieces.map(piece => Text(piece.text)).join("") }
+
+fn span_of(pieces: [Piece], at: Int) -> Span {
+  end = pieces[..at + 1].sum(piece => piece.text.size)
+  Span { start: end - pieces[at].text.trim().size, end }
+}
+
+// Returns the last "(" before `at` that's still open there.
+fn enclosing(pieces: [Piece], at: Int) -> Int? {
+  var closed = 0
+  for i in reverse 0..at {
+    if pieces[i] is :close { closed += 1 }
+    if pieces[i].opens() {
+      if closed == 0 { return i }
+      closed -= 1
+    }
+  }
+
+  none
+}
+
+// Whether there's any "/" before `at` inside the same parentheses.
+fn follows_division(pieces: [Piece], at: Int) -> Bool {
+  any i in 0..at {
+    pieces[i] is :over and enclosing(pieces, i) == enclosing(pieces, at)
+  }
+}
+
+fn objection(pieces: [Piece], at: Int) -> Reason? {
+  piece = pieces[at]
+  previous = pieces.get(at - 1) else Piece.open
+  if not previous.ends_factor() {
+    starts_factor = piece.is_atom() or piece.opens() or (piece is :over and previous.opens())
+    return if starts_factor { none } else { :bad_syntax }
+  }
+
+  match piece {
+    :minus => :bad_syntax
+    :close => if enclosing(pieces, at) is none { :bad_syntax } else { none }
+    :number => :ambiguous
+    :cubed => if previous is :cubed { :ambiguous } else { none }
+    :over => if previous is :cubed and pieces.get(at + 1) is some(:number) {
+      :ambiguous
+    } else {
+      none
+    }
+    :name | :open if previous is not :number => :bad_syntax
+    :times | :name | :spaced_name | :open | :spaced_open => if follows_division(pieces, at) {
+      :ambiguous
+    } else {
+      none
+    }
+  }
+}
+
+fn first_objection(pieces: [Piece]) -> Verdict? {
+  for at in 0..pieces.size {
+    if objection(pieces, at) is some(reason) { return :refused(reason, span_of(pieces, at)) }
+  }
+
+  none
+}
+
+// What the "/" before a factor and the power after it do to everything inside it.
+fn effect(pieces: [Piece], first: Int, last: Int) -> Int {
+  sign = if pieces.get(first - 1) is some(:over) { -1 } else { 1 }
+  if pieces.get(last + 1) is some(:cubed) { sign * 3 } else { sign }
+}
+
+fn power_of(pieces: [Piece], atom: Int) -> Int {
+  var power = effect(pieces, atom, atom)
+  for last in atom..pieces.size {
+    if pieces[last] is :close and enclosing(pieces, last) is some(first) and first < atom {
+      power *= effect(pieces, first, last)
+    }
+  }
+
+  power
+}
+
+fn expected(pieces: [Piece]) -> Verdict {
+  if first_objection(pieces) is some(refusal) { return refusal }
+
+  end = text_of(pieces).size
+  if not (pieces.last() else Piece.open).ends_factor() {
+    return :refused(:bad_syntax, Span { start: end, end })
+  }
+
+  if enclosing(pieces, pieces.size) is some(at) {
+    return :refused(:bad_syntax, span_of(pieces, at))
+  }
+
+  var terms = List<(Span, Int)>()
+  for at, piece in pieces {
+    if piece.is_atom() { terms.push((span_of(pieces, at), power_of(pieces, at))) }
+  }
+
+  is_bare = pieces.count(piece => not piece.opens() and piece is not :close) == 1
+  if is_bare { :alone(terms[0].0) } else { :compound(terms) }
+}
+
+fn actual(text: Str) -> Verdict {
+  match parse(text) catch fault { return :refused(fault.reason, fault.span) } {
+    :alone(term) => :alone(term.span)
+    :compound(terms) => :compound(terms.map(term => (term.span, Int(term.power))))
+  }
+}
+
+// Two names that touch would be one.
+fn can_follow(pieces: [Piece], next: Piece) -> Bool {
+  not (next is :name and pieces.last() is some(:name | :spaced_name))
+}
+
+// Seven pieces reach "m/m/m*m". A text grows only while nothing in it is wrong yet.
+test "every text of up to seven pieces is read as the grammar says, or refused at its spot" {
+  set_time_limit(120s)
+  var pending: List<List<Piece>> = [[]]
+  while pending.pop() is some(pieces) {
+    text = text_of(pieces)
+    expect (text, actual(text)) == (text, expected(pieces))
+    if pieces.size == 7 or first_objection(pieces) is not none { continue }
+
+    for next in Piece.all {
+      if can_follow(pieces, next) { pending.push(pieces + [next]) }
+    }
+  }
+}
+
+// Each pick chooses among the pieces that can come next, so that the text gets long.
+test "a long text is too, whatever piece comes last" (picks: [u8; 24], last: Piece) {
+  var pieces = List<Piece>()
+  for pick in picks {
+    choices = Piece.all.filter(
+      next => can_follow(pieces, next) and first_objection(pieces + [next]) is none
+    )
+    pieces.push(choices[pick % choices.size])
+
+    var finished = copy pieces
+    if can_follow(pieces, last) { finished.push(last) }
+    while enclosing(finished, finished.size) is not none { finished.push(:close) }
+
+    text = text_of(finished)
+    expect (text, actual(text)) == (text, expected(finished))
+  }
+}
