@@ -1,0 +1,152 @@
+// Plants one mistake in good text, and expects each call to point at exactly that.
+
+import ../labunits { Registry }
+import ../src/problem { Input, Problem, Reason, Span }
+
+// The good text has characters of one, two and three bytes, and each is one column wide.
+table Good  | text: Str {
+  kilogram  | "kg"
+  microgram | "µg⁻¹"
+  celsius   | "℃^(-2)"
+  dose      | "(mg/(100 mL))"
+  rate      | "(/min)²"
+}
+
+table Join | text: Str {
+  star     | "*"
+  dot      | "·"
+  cross    | " × "
+  space    | " "
+  thin     | "\u{2009}"
+}
+
+table Mistake    | lead: Str       | spot: Str     | trail: Str | reason: Reason {
+  unknown        | ""              | "mtr"         | ""         | :unknown_unit
+  unknown_power  | "(m/"           | "°X"          | "²)^3"     | :unknown_unit
+  unknown_change | ""              | "Δx"          | ""         | :unknown_unit
+  gallon         | ""              | "gal"         | "^-1"      | :ambiguous
+  after_division | "(mL/min/kg"    | "×"           | "h)"       | :ambiguous
+  after_number   | "(mg/100 "      | "mL"          | ")"        | :ambiguous
+  fraction       | "(Hz^1"         | "/"           | "2)"       | :ambiguous
+  two_powers     | "m²"            | "^ 3"         | ""         | :ambiguous
+  two_numbers    | "(1 "           | "500"         | " mL)"     | :ambiguous
+  comma          | "(1"            | ","           | "5 m)"     | :bad_syntax
+  stray_sign     | "m"             | "√"           | "s"        | :bad_syntax
+  bare_minus     | "s"             | "−"           | "1"        | :bad_syntax
+  touching       | "bar"           | "("           | "g)"       | :bad_syntax
+  two_signs      | "m*"            | "·"           | "s"        | :bad_syntax
+  empty_group    | "("             | ")"           | ""         | :bad_syntax
+  half_power     | "Hz"            | "^0.5"        | ""         | :bad_syntax
+  zero           | "(m/"           | "0.0"         | ")"        | :out_of_range
+  long_number    | "("             | "1e9999"      | " m)"      | :out_of_range
+  long_power     | "m"             | "^9999999999" | ""         | :out_of_range
+  power_of_power | "(m^65536)"     | "⁶⁵⁵³⁶"       | ""         | :out_of_range
+  huge_size      | ""              | "km"          | "^999"     | :out_of_range
+  huge_power     | "A^2147483647*" | "A"           | ""         | :out_of_range
+}
+
+type Place = from | to | definition | step | zero
+
+// Returns the problem with `text` in that place, when every other argument is good.
+fn problem_with(text: [u8], place: Place) -> Problem? {
+  var lab = Registry.new()
+  match place {
+    :from => { _ = lab.converter(text, "m") }
+    :to => { _ = lab.converter("m", text) }
+    :definition => lab.define("probe", text, :with_prefixes)
+    :step => lab.define_scale("probe", text, "0 K")
+    :zero => lab.define_scale("probe", "K", text)
+  } catch problem {
+    return problem
+  }
+
+  none
+}
+
+table input_at(place: Place) -> Input {
+  :from                => :from
+  :to                  => :to
+  :definition or :step => :definition
+  :zero                => :zero
+}
+
+type Factors = List<(Good, Join, Bool)> where it.size <= 5
+
+// Returns good text to go on each side of a factor. Each Bool opens a "(" around that factor.
+fn surroundings(earlier: Factors, later: Factors, place: Place) -> (Text, Text) {
+  var before = if place is :zero { "−20 " } else { "" }, after = ""
+  for (good, join, opens) in earlier {
+    before.add("{good.text}{join.text}{if opens { "(" } else { "" }}")
+    if opens { after.add(")") }
+  }
+
+  for (good, join, _) in later { after.add("{join.text}{good.text}") }
+  (before, after)
+}
+
+fn points_at(problem: Problem, before: Str, spot: Str, after: Str) -> Bool {
+  carets = " ".repeat(before.char_count()) + "^".repeat(max(spot.char_count(), 1))
+  problem.span == Span { start: before.size, end: before.size + spot.size }
+    and problem.excerpt == "{before}{spot}{after}\n{carets}".replace("\u{2009}", " ")
+}
+
+fn is_found(reason: Reason, place: Place, before: Str, spot: Str, after: Str) -> Bool {
+  problem = problem_with("{before}{spot}{after}", place) else return false
+  problem.reason == reason
+    and problem.input == input_at(place)
+    and points_at(problem, before, spot, after)
+}
+
+test "a planted mistake is pointed at, in every argument" (earlier: Factors, later: Factors) {
+  for place in Place.all {
+    (before, after) = surroundings(earlier, later, place)
+    for mistake in Mistake.all {
+      lead = before + mistake.lead
+      expect is_found(mistake.reason, place, lead, mistake.spot, mistake.trail + after)
+    }
+  }
+}
+
+test "so is a parenthesis with no partner, and a missing unit" (
+  earlier: Factors,
+  later: Factors,
+  place: Place,
+) {
+  (before, after) = surroundings(earlier, later, place)
+  good = "{before}m{after}"
+  expect is_found(:bad_syntax, place, good, ")", "*s")
+  expect is_found(:bad_syntax, place, "{good}*", "(", "s*(m)")
+  expect is_found(:bad_syntax, place, "{good}/ ", "", "")
+}
+
+test "so is the first byte that isn't UTF-8" (earlier: Factors, later: Factors, place: Place) {
+  (before, after) = surroundings(earlier, later, place)
+  expect problem_with(concat([before, [0xb5, 'L', '/', 0xb0, 'C'], after]), place) is some(problem)
+    and problem.reason is :not_utf8
+    and problem.input == input_at(place)
+    and problem.span == Span { start: before.size, end: before.size + 1 }
+}
+
+// Returns the reason and the spot for a refused name, which every kind of definition has to share.
+fn name_refusal(name: Str) -> Text {
+  var lab = Registry.new()
+  match each(0, 1, 2) {
+    0 => lab.define(name, "m", :without_prefixes)
+    1 => lab.define_base(name, :without_prefixes)
+    else => lab.define_scale(name, "K", "0 K")
+  } catch e {
+    return "{e.reason} in {e.input} at {name[e.span.start..e.span.end]}"
+  }
+
+  "accepted"
+}
+
+test name_refusal {
+  " µm "     => "name_taken in name at  µm "
+  "big drop" => "bad_name in name at big drop"
+  "m/s"      => "bad_name in name at m/s"
+  "Δx"       => "bad_name in name at Δx"
+  "∆x"       => "bad_name in name at ∆x"
+  "µ#2"      => "bad_syntax in name at #"
+  "%_x2"     => "accepted"
+}
