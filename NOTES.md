@@ -28,7 +28,8 @@
 - An ordinary unit such as `psi` converts both to a lab's scale, as an absolute level, and to a
   difference. Only temperatures always say which they are.
 - A name can't be defined twice, or removed. A unit can't take prefixes if one of the prefixed names
-  is taken, as `ft` is for `t`. A lab's scale takes none.
+  is taken, as `ft` is for `t`, or would begin with `delta_`. A lab's scale takes none, though a
+  second name for a scale may.
 - A lab may define an ambiguous name such as `gal`, but a prefix never does that for it.
 - A mismatch is the fault of neither text, so its spot is the whole of the wanted unit.
 - A reading that's NaN or infinite stays so, and one that outgrows a double becomes infinite.

@@ -8,7 +8,7 @@ must only panic explicitly
 
 import ./src/converter { Converter, measure_the_same, mix_level_and_difference }
 import ./src/explain { Typed, explain }
-import ./src/names { Names, Prefixes, new_name }
+import ./src/names { Names, Prefixes, marks_difference, new_name }
 import ./src/problem { Fault, Input, Problem, Span }
 import ./src/starter { starter }
 import ./src/unit { Unit }
@@ -91,7 +91,13 @@ fn read_name(typed: [u8]) -> Text fails Problem {
 fn Registry.add(edit self, typed: [u8], name: Str, unit: Unit, prefixes: Prefixes) fails Problem {
   @names.add(name, unit, prefixes) catch taken {
     clash = if taken.spelling == name { "" } else { "\"{name}\" can't take prefixes, since " }
-    message = "{clash}\"{taken.spelling}\" is already a unit"
+    meaning = if marks_difference(taken.spelling) {
+      "means a difference"
+    } else {
+      "is already a unit"
+    }
+
+    message = "{clash}\"{taken.spelling}\" {meaning}"
     fail Fault(:name_taken, Span { start: 0, end: typed.size }, message).located(:name, typed)
   }
 }

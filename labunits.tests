@@ -207,6 +207,19 @@ test definition_refusal {
   "nothing", "0 m", :without_prefixes => "out_of_range in definition"
 }
 
+fn clash(name: Str, prefixes: Prefixes) -> Text {
+  var lab = Registry.new()
+  lab.define(name, "m", prefixes) catch e { return "{e.reason}: {e.message}" }
+  "accepted"
+}
+
+test clash {
+  "psi", :with_prefixes       => `name_taken: "psi" is already a unit`
+  "t", :with_prefixes         => `name_taken: "t" can't take prefixes, since "ft" is already a unit`
+  "elta_K", :with_prefixes    => `name_taken: "elta_K" can't take prefixes, since "delta_K" means a difference`
+  "elta_K", :without_prefixes => "accepted"
+}
+
 test "definitions that square each other stop before they fill the memory" {
   var lab = Registry.new()
   lab.define("x0", "3", :without_prefixes)

@@ -55,7 +55,8 @@ pub fn Names.add(edit self, name: Str, unit: Unit, prefixes: Prefixes) fails Tak
 
   entries = if prefixes is :with_prefixes { prefixed_forms(name, unit) } else { [] }
   for (spelling, _) in entries {
-    if @units.has(spelling) { fail Taken { spelling } }
+    // The prefix d would turn "elta_K" into "delta_K".
+    if @units.has(spelling) or marks_difference(spelling) { fail Taken { spelling } }
   }
 
   for (spelling, meaning) in entries {
@@ -174,6 +175,8 @@ fn after_difference_mark(name: Str) -> Str? {
   none
 }
 
+pub fn marks_difference(name: Str) -> Bool { after_difference_mark(name) is not none }
+
 // Reads the name for a new unit, which has to be one that unit text can refer to.
 pub fn new_name(text: [u8]) -> Text fails Fault {
   whole = Span { start: 0, end: text.size }
@@ -183,7 +186,7 @@ pub fn new_name(text: [u8]) -> Text fails Fault {
     "a name is one word of letters, digits and _, with no digit first",
   )
 
-  if after_difference_mark(name) is not none {
+  if marks_difference(name) {
     fail Fault(:bad_name, whole, "a name can't begin with Δ or delta_, which mark a difference")
   }
 
