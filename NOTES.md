@@ -30,6 +30,7 @@
 - A name can't be defined twice, or removed. A unit can't take prefixes if one of the prefixed names
   is taken, as `ft` is for `t`, or would begin with `delta_`. A lab's scale takes none, though a
   second name for a scale may.
+- A name can't begin with `e` or `E` and a digit. With a unit `E2`, `5E2` would have two readings.
 - A lab may define an ambiguous name such as `gal`, but a prefix never does that for it.
 - A mismatch is the fault of neither text, so its spot is the whole of the wanted unit.
 - A reading that's NaN or infinite stays so, and one that outgrows a double becomes infinite.

@@ -220,6 +220,15 @@ test clash {
   "elta_K", :without_prefixes => "accepted"
 }
 
+test "no name can be taken for the exponent of the number before it" {
+  expect definition_refusal(each("E2", "e0", "e9x"), "7", :without_prefixes) == "bad_name in name"
+
+  var lab = Registry.new()
+  name = each("e", "E", "E_2", "ex2")
+  lab.define(name, "7", :without_prefixes)
+  expect lab.converter("5{name}", "1").convert(1.0) == 35.0
+}
+
 test "definitions that square each other stop before they fill the memory" {
   var lab = Registry.new()
   lab.define("x0", "3", :without_prefixes)

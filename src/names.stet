@@ -190,6 +190,15 @@ pub fn new_name(text: [u8]) -> Text fails Fault {
     fail Fault(:bad_name, whole, "a name can't begin with Δ or delta_, which mark a difference")
   }
 
+  // Otherwise "5E2" could be five of that unit, or five hundred.
+  if name.bytes is ['e' | 'E', '0'..='9', ..] {
+    fail Fault(
+      :bad_name,
+      whole,
+      "a name can't begin with e or E and a digit, since 5E2 is a number",
+    )
+  }
+
   name
 }
 
