@@ -36,4 +36,5 @@
 - A reading that's NaN or infinite stays so, and one that outgrows a double becomes infinite.
 - These are refused as out of range: a unit of size zero, parentheses more than 32 deep, a power
   outside 32 bits, an exact size of more than 4,096 bits, and a factor or an offset that a double
-  can't hold with its full precision.
+  can't hold with its full precision. A compound is worked out from the left, and has to stay in
+  range all the way.

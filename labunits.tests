@@ -236,6 +236,14 @@ test "definitions that square each other stop before they fill the memory" {
   expect lab.define("x12", "x11^2", :without_prefixes) fails Problem { reason: :out_of_range, .. }
 }
 
+test "a prefix doesn't get a size past the limit" {
+  var lab = Registry.new()
+  lab.define("x", "1e1233", :with_prefixes)
+  expect lab.converter("mx", "x").convert(1.0) == 0.001
+  expect lab.converter(each("Tx", "1 Tx"), "x") fails Problem { reason: :out_of_range, .. }
+  expect lab.define("y", "Tx", :with_prefixes) fails Problem { reason: :out_of_range, .. }
+}
+
 test "a lab's scale has its offset only when it stands alone" {
   var lab = Registry.new()
   lab.define_scale("barg", "bar", "1 atm")

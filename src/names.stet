@@ -107,7 +107,12 @@ fn Names.evaluate(self, formula: Formula) -> Unit fails Fault {
   claim if succeeds and formula is :compound(_) { result.role is not :level(_) }
 
   match formula {
-    :alone(term) => @unit_of(term)
+    :alone(term) => {
+      // A prefix may have taken a name's size over the limit.
+      unit = @unit_of(term)
+      if not unit.size.is_bounded() { fail too_extreme(term) }
+      unit
+    }
     :compound(terms) => @product(terms)
   }
 }
@@ -143,14 +148,14 @@ fn Names.product(self, terms: [Term]) -> Unit fails Fault {
       total.dimension.power_of(base) == terms[..at].sum(done => @power_in(done, base))
     }
 
-    total = total.times(@unit_of(term), term.power) else fail Fault(
-      :out_of_range,
-      term.span,
-      "this makes the unit too large or too small to work with",
-    )
+    total = total.times(@unit_of(term), term.power) else fail too_extreme(term)
   }
 
   total
+}
+
+fn too_extreme(term: Term) -> Fault {
+  Fault(:out_of_range, term.span, "this makes the unit too large or too small to work with")
 }
 
 // Returns the unit that a term names, without its power.

@@ -69,9 +69,11 @@ fn Ratio.bits(self) -> Int {
   max(@numerator.magnitude.bit_length(), @denominator.bit_length())
 }
 
+pub fn Ratio.is_bounded(self) -> Bool { @bits() <= max_bits }
+
 // Returns none if it's over `max_bits`.
 pub fn Ratio.bounded(take self) -> Ratio? {
-  if @bits() <= max_bits { self } else { none }
+  if @is_bounded() { self } else { none }
 }
 
 // Returns the nearest double, or none if it's too large or too small to have a double's precision.
