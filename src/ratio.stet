@@ -2,50 +2,87 @@
 // just once, however many definitions lie between its two units.
 
 import big { Integer, Nat }
+import ./fraction { Fraction, equal_powers, whole }
 
 // It's always in lowest terms, so equal fractions are `==`.
 pub type Ratio { numerator: Integer, denominator: Nat }
+  claim @denominator.value() > 0
+
+pub spec fn Ratio.value(self) -> Fraction {
+  Fraction { top: @numerator.value(), bottom: @denominator.value() }
+}
 
 // Powers of powers grow so fast that a few characters could fill the memory, so the numbers that
 // come from typed text are held to this many bits. That's far beyond the range of a double.
 pub const max_bits = 4096
 
-pub fn Ratio.of(whole: Int) -> Ratio {
-  Ratio { numerator: Integer.from_int(whole), denominator: Nat.from_u64(1) }
+pub fn Ratio.of(n: Int) -> Ratio {
+  claim result.value() == whole(n)
+
+  Ratio { numerator: Integer.from_int(n), denominator: Nat.from_u64(1) }
 }
 
 // Returns `digits` times ten to the `exponent`, or none if that's over `max_bits`.
 pub fn Ratio.from_decimal(digits: Nat, exponent: Int) -> Ratio? {
-  whole = Ratio { numerator: digits.to_integer(), denominator: Nat.from_u64(1) }
-  whole.times(try Ratio.of(10).power(exponent)).bounded()
+  unscaled = Ratio { numerator: digits.to_integer(), denominator: Nat.from_u64(1) }
+  unscaled.times(try Ratio.of(10).power(exponent)).bounded()
 }
 
 fn reduced(numerator: Integer, denominator: Nat) -> Ratio {
+  proved require denominator.value() > 0
+
+  claim result.value().equals(Fraction { top: numerator.value(), bottom: denominator.value() })
+
   common = numerator.magnitude.gcd(denominator)
-  top = numerator.magnitude.div_rem(common) else panic("a denominator is never zero")
-  bottom = denominator.div_rem(common) else panic("a denominator is never zero")
+  top = divided_exactly(numerator.magnitude, common)
   Ratio {
-    numerator: Integer.from_sign_and_magnitude(numerator.negative, top.quotient),
-    denominator: bottom.quotient,
+    numerator: Integer.from_sign_and_magnitude(numerator.negative, top),
+    denominator: divided_exactly(denominator, common),
   }
 }
 
-pub fn Ratio.is_zero(self) -> Bool { @numerator.is_zero() }
+// `gcd` is only tested, so the proofs don't take its word that there's no remainder.
+fn divided_exactly(n: Nat, divisor: Nat) -> Nat {
+  claim result.value() * divisor.value() == n.value() and divisor.value() > 0
 
-pub fn Ratio.negated(self) -> Ratio { Ratio { ..self, numerator: @numerator.neg() } }
+  if n.div_rem(divisor) is some(division) and division.remainder.is_zero() {
+    return division.quotient
+  }
+
+  panic("a common divisor leaves no remainder")
+}
+
+pub fn Ratio.is_zero(self) -> Bool {
+  claim result == (@value().top == 0)
+
+  @numerator.is_zero()
+}
+
+pub fn Ratio.negated(self) -> Ratio {
+  claim result.value() == @value().negated()
+
+  Ratio { ..self, numerator: @numerator.neg() }
+}
 
 pub fn Ratio.plus(self, other: Ratio) -> Ratio {
+  claim result.value().equals(@value().plus(other.value()))
+
   left = @numerator.mul(other.denominator.to_integer())
   right = other.numerator.mul(@denominator.to_integer())
   reduced(left.add(right), @denominator.mul(other.denominator))
 }
 
 pub fn Ratio.times(self, other: Ratio) -> Ratio {
+  claim result.value().equals(@value().times(other.value()))
+
   reduced(@numerator.mul(other.numerator), @denominator.mul(other.denominator))
 }
 
 // Returns none for zero.
 pub fn Ratio.inverse(self) -> Ratio? {
+  claim (result is none) == (@value().top == 0)
+  claim if result is some(inverse) { inverse.value().equals(@value().inverse()) }
+
   if @is_zero() { return none }
 
   Ratio {
@@ -56,12 +93,15 @@ pub fn Ratio.inverse(self) -> Ratio? {
 
 // Returns none if the result is over `max_bits`, or divides by zero.
 pub fn Ratio.power(self, exponent: Int) -> Ratio? {
+  claim if result is some(raised) { raised.value().equals(@value().power(exponent)) }
+
   count = try Size.of(i128(exponent).abs())
 
   // The result has more bits than this, so a hopeless power is never worked out.
   if i128(@bits() - 1) * count > max_bits { return none }
 
   base = if exponent < 0 { try @inverse() } else { self }
+  proof equal_powers(base.value(), if exponent < 0 { @value().inverse() } else { @value() }, count)
   Ratio { numerator: base.numerator.pow(count), denominator: base.denominator.pow(count) }.bounded()
 }
 

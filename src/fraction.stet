@@ -1,0 +1,50 @@
+// Fractions as they're taught at school, with no limit on their size and no cancelling. Claims use
+// them to say what a Ratio should be, and no code does.
+
+import big
+
+pub spec data Fraction { top: Int, bottom: Int }
+
+pub spec fn whole(n: Int) -> Fraction { Fraction { top: n, bottom: 1 } }
+
+pub spec fn Fraction.equals(self, other: Fraction) -> Bool {
+  @bottom != 0 and other.bottom != 0 and @top * other.bottom == other.top * @bottom
+}
+
+pub spec fn Fraction.negated(self) -> Fraction { Fraction { top: -@top, bottom: @bottom } }
+
+pub spec fn Fraction.inverse(self) -> Fraction { Fraction { top: @bottom, bottom: @top } }
+
+pub spec fn Fraction.plus(self, other: Fraction) -> Fraction {
+  Fraction { top: @top * other.bottom + other.top * @bottom, bottom: @bottom * other.bottom }
+}
+
+pub spec fn Fraction.times(self, other: Fraction) -> Fraction {
+  Fraction { top: @top * other.top, bottom: @bottom * other.bottom }
+}
+
+pub spec fn Fraction.power(self, exponent: Int) -> Fraction {
+  base = if exponent < 0 { @inverse() } else { self }
+  Fraction {
+    top: big.power(base.top, exponent.abs()),
+    bottom: big.power(base.bottom, exponent.abs()),
+  }
+}
+
+pub proof fn equal_powers(a: Fraction, b: Fraction, n: Int) {
+  require a.equals(b), n >= 0
+  decreases n
+
+  claim a.power(n).equals(b.power(n))
+
+  if n > 0 {
+    equal_powers(a, b, n - 1)
+    equal_products(a, b, a.power(n - 1), b.power(n - 1))
+  }
+}
+
+pub proof fn equal_products(a: Fraction, b: Fraction, c: Fraction, d: Fraction) {
+  require a.equals(b), c.equals(d)
+
+  claim a.times(c).equals(b.times(d))
+}
