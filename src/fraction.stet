@@ -31,6 +31,13 @@ pub spec fn Fraction.power(self, exponent: Int) -> Fraction {
   }
 }
 
+// Whether it's zero, or between the smallest double that has full precision and the largest.
+pub spec fn Fraction.fits_double(self) -> Bool {
+  largest = ((1 << 53) - 1) * big.power(2, 971)
+  @top == 0
+    or (@bottom.abs() <= @top.abs() * big.power(2, 1022) and @top.abs() <= @bottom.abs() * largest)
+}
+
 pub proof fn equal_powers(a: Fraction, b: Fraction, n: Int) {
   require a.equals(b), n >= 0
   decreases n

@@ -118,6 +118,28 @@ pub fn Ratio.bounded(take self) -> Ratio? {
 
 // Returns the nearest double, or none if it's too large or too small to have a double's precision.
 pub fn Ratio.to_float(self) -> F64? {
-  nearest = try @numerator.divide_to_float(@denominator.to_integer())
-  if @is_zero() or nearest.abs() >= F64.smallest_normal() { nearest } else { none }
+  claim (result is not none) == @value().fits_double()
+
+  if not @fits_double() { return none }
+
+  @numerator.divide_to_float(@denominator.to_integer())
+    else panic("a fraction in a double's range has a nearest double")
+}
+
+// This doesn't go by the rounded number, since big's rounding is only tested.
+fn Ratio.fits_double(self) -> Bool {
+  claim result == @value().fits_double()
+
+  if @is_zero() { return true }
+
+  // Nearly every fraction is this short, and needs no arithmetic.
+  if @bits() <= 971 {
+    proof big.power_of_two_is_monotonic(big.bit_size(@numerator.magnitude.value()), 971)
+    proof big.power_of_two_is_monotonic(big.bit_size(@denominator.value()), 1022)
+    return true
+  }
+
+  size = @numerator.magnitude
+  largest = Nat.from_u64((1 << 53) - 1).shl(971)
+  @denominator.compare(size.shl(1022)) <= 0 and size.compare(@denominator.mul(largest)) <= 0
 }
