@@ -6,7 +6,7 @@
 // A panic would abort the calling program.
 must only panic explicitly
 
-import ./src/converter { Converter, measure_the_same, mix_level_and_difference }
+import ./src/converter { Conversion, Converter, measure_the_same, mix_level_and_difference }
 import ./src/explain { Typed, explain }
 import ./src/names { Names, Prefixes, marks_difference, new_name }
 import ./src/problem { Fault, Input, Problem, Span }
@@ -41,8 +41,17 @@ export fn Registry.converter(self, from: [u8], to: [u8]) -> Converter fails Prob
   // Units that go together are refused only if a double can't hold the conversion.
   claim if @names.read(from) returns a and @names.read(to) returns b {
     if measure_the_same(a, b) and not mix_level_and_difference(a, b) {
-      succeeds or fails Problem { reason: :out_of_range, .. }
+      if Conversion.between(a, b).fits_doubles() {
+        succeeds
+      } else {
+        fails Problem { reason: :out_of_range, .. }
+      }
     }
+  }
+
+  // The converter has the exact conversion's factor and offset, each rounded once.
+  claim if succeeds {
+    result.is_rounded_from(Conversion.between(@names.read(from), @names.read(to)))
   }
 
   source = @read(:from, from)

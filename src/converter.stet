@@ -1,10 +1,15 @@
 // Decides whether one unit converts to another, and converts readings if it does.
 
 import ./dimension { Base }
+import ./fraction { Fraction, adds_back, distributes, equal_in_turn, equal_products, equal_sums }
+import ./ratio { Ratio }
 import ./unit { Role, Unit }
 
 // Converts readings from one unit to another. It doesn't depend on the registry that made it.
 pub type Converter { factor: F64, offset: F64 }
+
+// A conversion before it's rounded.
+pub data Conversion { factor: Ratio, offset: Ratio }
 
 pub type Mismatch = different_things | level_and_difference | too_far_apart
 
@@ -14,6 +19,40 @@ pub spec fn measure_the_same(a: Unit, b: Unit) -> Bool {
 
 pub spec fn mix_level_and_difference(a: Unit, b: Unit) -> Bool {
   (a.role is :level(_) and b.role is :difference) or (a.role is :difference and b.role is :level(_))
+}
+
+pub spec fn Conversion.applied_to(self, reading: Fraction) -> Fraction {
+  reading.times(@factor.value()).plus(@offset.value())
+}
+
+pub spec fn Conversion.fits_doubles(self) -> Bool {
+  @factor.value().fits_double() and @offset.value().fits_double()
+}
+
+pub spec fn Converter.is_rounded_from(self, exact: Conversion) -> Bool {
+  identical(exact.factor.to_float(), some(@factor))
+    and identical(exact.offset.to_float(), some(@offset))
+}
+
+pub fn Conversion.between(source: Unit, target: Unit) -> Conversion {
+  // A converted reading stands for just what the reading did.
+  claim every reading: Ratio {
+    target.meaning_of(result.applied_to(reading.value())).equals(source.meaning_of(reading.value()))
+  }
+
+  // Only a scale that stands alone brings an offset.
+  claim if source.role is not :level(_) and target.role is not :level(_) { result.offset.is_zero() }
+
+  gap = source.zero().plus(target.zero().negated())
+  prove if source.role is not :level(_) and target.role is not :level(_) { gap.value().top == 0 }
+  exact = Conversion { factor: source.size.over(target.size), offset: gap.over(target.size) }
+  prove every reading: Ratio {
+    target.meaning_of(exact.applied_to(reading.value())).equals(source.meaning_of(reading.value()))
+  } by {
+    keeps_meaning(exact, source, target, gap.value(), reading.value())
+  }
+
+  exact
 }
 
 table can_convert(source: Role, target: Role) -> Bool {
@@ -26,16 +65,19 @@ pub fn Converter.between(source: Unit, target: Unit) -> Converter fails Mismatch
   claim (fails :different_things) == not measure_the_same(source, target)
   claim (fails :level_and_difference)
     == (measure_the_same(source, target) and mix_level_and_difference(source, target))
+  claim if measure_the_same(source, target) and not mix_level_and_difference(source, target) {
+    succeeds == Conversion.between(source, target).fits_doubles()
+  }
+
+  claim if succeeds { result.is_rounded_from(Conversion.between(source, target)) }
 
   if source.dimension != target.dimension { fail :different_things }
   if not can_convert(source.role, target.role) { fail :level_and_difference }
 
-  steps_per_base = target.size.inverse() else panic("no unit's size is zero")
-  factor = source.size.times(steps_per_base)
-  offset = source.zero().plus(target.zero().negated()).times(steps_per_base)
+  exact = Conversion.between(source, target)
   Converter {
-    factor: factor.to_float() else fail :too_far_apart,
-    offset: offset.to_float() else fail :too_far_apart,
+    factor: exact.factor.to_float() else fail :too_far_apart,
+    offset: exact.offset.to_float() else fail :too_far_apart,
   }
 }
 
@@ -47,4 +89,41 @@ export simd fn Converter.convert_all(self, edit readings: [F64]) {
   claim every at in 0..readings.size { identical(readings[at], @convert((old readings)[at])) }
 
   for edit reading in readings { reading = @convert(reading) }
+}
+
+// Multiplies the converted reading out, and finds the source's step and zero in it.
+proof fn keeps_meaning(
+  exact: Conversion,
+  source: Unit,
+  target: Unit,
+  gap: Fraction,
+  reading: Fraction,
+) {
+  spec step = target.size.value()
+  spec scaled = exact.factor.value().times(step)
+  spec shifted = exact.offset.value().times(step)
+  spec distance = source.origin().plus(target.origin().negated())
+
+  require reading.bottom != 0,
+    scaled.equals(source.size.value()),
+    shifted.equals(gap),
+    gap.equals(distance)
+
+  claim target.meaning_of(exact.applied_to(reading)).equals(source.meaning_of(reading))
+
+  spec in_bases = reading.times(source.size.value())
+  spec spread = reading.times(scaled).plus(shifted)
+  spec converted = exact.applied_to(reading).times(step)
+  distributes(reading, exact.factor.value(), exact.offset.value(), step)
+  equal_in_turn(shifted, gap, distance)
+  equal_products(reading, reading, scaled, source.size.value())
+  equal_sums(reading.times(scaled), in_bases, shifted, distance)
+  equal_in_turn(converted, spread, in_bases.plus(distance))
+  equal_sums(converted, in_bases.plus(distance), target.origin(), target.origin())
+  adds_back(in_bases, source.origin(), target.origin())
+  equal_in_turn(
+    converted.plus(target.origin()),
+    in_bases.plus(distance).plus(target.origin()),
+    source.meaning_of(reading),
+  )
 }

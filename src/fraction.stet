@@ -38,6 +38,8 @@ pub spec fn Fraction.fits_double(self) -> Bool {
     or (@bottom.abs() <= @top.abs() * big.power(2, 1022) and @top.abs() <= @bottom.abs() * largest)
 }
 
+// The rest of this file is the laws that proofs about fractions cite.
+
 pub proof fn equal_powers(a: Fraction, b: Fraction, n: Int) {
   require a.equals(b), n >= 0
   decreases n
@@ -54,4 +56,39 @@ pub proof fn equal_products(a: Fraction, b: Fraction, c: Fraction, d: Fraction) 
   require a.equals(b), c.equals(d)
 
   claim a.times(c).equals(b.times(d))
+}
+
+pub proof fn equal_sums(a: Fraction, b: Fraction, c: Fraction, d: Fraction) {
+  require a.equals(b), c.equals(d)
+
+  claim a.plus(c).equals(b.plus(d))
+}
+
+pub proof fn equal_in_turn(a: Fraction, b: Fraction, c: Fraction) {
+  require a.equals(b), b.equals(c)
+
+  claim a.equals(c)
+}
+
+pub proof fn distributes(a: Fraction, b: Fraction, c: Fraction, d: Fraction) {
+  require a.bottom != 0, b.bottom != 0, c.bottom != 0, d.bottom != 0
+
+  claim a.times(b).plus(c).times(d).equals(a.times(b.times(d)).plus(c.times(d)))
+
+  cancels(a.times(b).plus(c).times(d), a.times(b.times(d)).plus(c.times(d)), d.bottom)
+}
+
+pub proof fn adds_back(a: Fraction, b: Fraction, c: Fraction) {
+  require a.bottom != 0, b.bottom != 0, c.bottom != 0
+
+  claim a.plus(b.plus(c.negated())).plus(c).equals(a.plus(b))
+
+  cancels(a.plus(b), a.plus(b.plus(c.negated())).plus(c), c.bottom * c.bottom)
+}
+
+proof fn cancels(short: Fraction, long: Fraction, common: Int) {
+  require short.bottom != 0, common != 0
+  require long.top == short.top * common, long.bottom == short.bottom * common
+
+  claim short.equals(long) and long.equals(short)
 }

@@ -78,6 +78,15 @@ pub fn Ratio.times(self, other: Ratio) -> Ratio {
   reduced(@numerator.mul(other.numerator), @denominator.mul(other.denominator))
 }
 
+pub fn Ratio.over(self, divisor: Ratio) -> Ratio {
+  proved require divisor.value().top != 0
+
+  claim result.value().times(divisor.value()).equals(@value())
+  claim if @value().top == 0 { result.value().top == 0 }
+
+  @times(divisor.inverse() else never)
+}
+
 // Returns none for zero.
 pub fn Ratio.inverse(self) -> Ratio? {
   claim (result is none) == (@value().top == 0)
@@ -94,6 +103,7 @@ pub fn Ratio.inverse(self) -> Ratio? {
 // Returns none if the result is over `max_bits`, or divides by zero.
 pub fn Ratio.power(self, exponent: Int) -> Ratio? {
   claim if result is some(raised) { raised.value().equals(@value().power(exponent)) }
+  claim if result is some(raised) and @value().top != 0 { raised.value().top != 0 }
 
   count = try Size.of(i128(exponent).abs())
 

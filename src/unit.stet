@@ -1,6 +1,7 @@
 // A unit: what it measures, how much of that it is, and what a reading in it stands for.
 
 import ./dimension { Base, Dimension }
+import ./fraction { Fraction, equal_in_turn, equal_sums, whole }
 import ./ratio { Ratio }
 
 pub type Role =
@@ -13,15 +14,37 @@ pub type Role =
   | difference
 
 // The size is in the base units, such as grams, meters and seconds.
-pub data Unit { dimension: Dimension, size: Ratio, role: Role = :amount }
+pub type Unit {
+  pub readonly dimension: Dimension,
+  pub readonly size: Ratio,
+  pub readonly role: Role = :amount,
+}
+  claim @size.value().top != 0
 
-pub fn Unit.number(take size: Ratio) -> Unit { Unit { dimension: Dimension.plain_number(), size } }
+// What a reading stands for, in the base units.
+pub spec fn Unit.meaning_of(self, reading: Fraction) -> Fraction {
+  reading.times(@size.value()).plus(@origin())
+}
+
+pub spec fn Unit.origin(self) -> Fraction {
+  if @role is :level(zero) { zero.value() } else { whole(0) }
+}
+
+pub fn Unit.number(take size: Ratio) -> Unit {
+  proved require size.value().top != 0
+
+  Unit { dimension: Dimension.plain_number(), size }
+}
 
 pub fn Unit.base(take base: Base) -> Unit {
   Unit { dimension: Dimension.of(base), size: Ratio.of(1) }
 }
 
-pub fn Unit.scaled(self, factor: Ratio) -> Unit { Unit { ..self, size: @size.times(factor) } }
+pub fn Unit.scaled(self, factor: Ratio) -> Unit {
+  proved require factor.value().top != 0
+
+  Unit { ..self, size: @size.times(factor) }
+}
 
 pub fn Unit.as_difference(self) -> Unit { Unit { ..self, role: :difference } }
 
@@ -30,11 +53,21 @@ pub fn Unit.counted_from(self, take zero: Ratio) -> Unit { Unit { ..self, role: 
 
 // Returns what a reading of 0 is in the base units.
 pub fn Unit.zero(self) -> Ratio {
+  claim result.value() == @origin()
+
   if @role is :level(zero) { zero } else { Ratio.of(0) }
 }
 
 // Returns what a reading is in the base units.
-pub fn Unit.in_bases(self, reading: Ratio) -> Ratio { reading.times(@size).plus(@zero()) }
+pub fn Unit.in_bases(self, reading: Ratio) -> Ratio {
+  claim result.value().equals(@meaning_of(reading.value()))
+
+  steps = reading.times(@size)
+  total = steps.plus(@zero())
+  proof equal_sums(steps.value(), reading.value().times(@size.value()), @origin(), @origin())
+  proof equal_in_turn(total.value(), steps.value().plus(@origin()), @meaning_of(reading.value()))
+  total
+}
 
 // Returns this times `other` to the `power`, or none if that's too extreme to work with. Levels
 // can't be multiplied, so a scale only brings the size of its step.
