@@ -97,6 +97,22 @@ test refusal {
   "1e200", "1e-200" => "out_of_range in to at 1e-200"
 }
 
+test "the limits on a unit are where the notes say" {
+  expect refusal("2^4095", "2^4094") == "accepted"
+  expect refusal("2^-4095", "2^-4094") == "accepted"
+  expect refusal("2^4096", "1") == "out_of_range in from at 2"
+  expect refusal("2^4095*3", "1") == "out_of_range in from at 3"
+  expect refusal("3^2584", "3^2583") == "accepted"
+  expect refusal("3^2585", "1") == "out_of_range in from at 3"
+  expect refusal("1e1233", "1e1232") == "accepted"
+  expect refusal("2e1233", "1") == "out_of_range in from at 2e1233"
+  expect refusal("m^2147483646*m", "m^2147483647") == "accepted"
+  expect refusal("s^-2147483647/s", "s^-2147483648") == "accepted"
+  expect refusal("1e308 m", "m") == "accepted"
+  expect refusal("m", "1e307 m") == "accepted"
+  expect refusal(each("1e309 m", "1e-308 m"), "m") == "out_of_range in to at m"
+}
+
 test "a batch is converted like its readings, one by one" (readings: List<F64>) {
   converter = Registry.new().converter("psi", "mbar")
   var batch = readings

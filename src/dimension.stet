@@ -42,6 +42,12 @@ pub fn Dimension.times(self, other: Dimension, exponent: i32) -> Dimension? {
     }
   }
 
+  claim if result is none {
+    any base, power in other.powers {
+      not (i32.min_value() <= @power_of(base) + power * exponent <= i32.max_value())
+    }
+  }
+
   var powers = copy @powers
   for base, power in other.powers {
     sum = try i32.of(Int(@power_of(base)) + Int(power) * exponent)

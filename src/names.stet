@@ -2,6 +2,7 @@
 
 import ./ambiguous
 import ./dimension { Base }
+import ./fraction { Fraction, equal_in_turn, equal_products, whole }
 import ./grammar { Formula, Term }
 import ./problem { Fault, Span }
 import ./ratio { Ratio }
@@ -106,6 +107,16 @@ fn Names.evaluate(self, formula: Formula) -> Unit fails Fault {
   // No offset gets into a compound unit.
   claim if succeeds and formula is :compound(_) { result.role is not :level(_) }
 
+  // A name by itself means just what it was defined as, and is refused only if it's unknown or
+  // huge.
+  claim if formula is :alone(Term { atom: :name(name), .. }) {
+    if @find(name) is some(unit) and unit.size.is_bounded() {
+      succeeds and identical(result, unit)
+    } else {
+      fails
+    }
+  }
+
   match formula {
     :alone(term) => {
       // A prefix may have taken a name's size over the limit.
@@ -125,6 +136,24 @@ spec fn Names.power_in(self, term: Term, base: Base) -> Int {
   }
 }
 
+spec fn Names.size_in(self, term: Term) -> Fraction {
+  size = match term.atom {
+    :name(name) => if @find(name) is some(unit) { unit.size.value() } else { whole(1) }
+    :number(number) => number.value()
+  }
+
+  size.power(term.power)
+}
+
+spec fn Names.size_of(self, terms: [Term]) -> Fraction {
+  last = terms.last() else return whole(1)
+  @size_of(terms[..terms.size - 1]).times(@size_in(last))
+}
+
+spec fn Names.is_ordinary(self, term: Term) -> Bool {
+  if term.atom is :name(name) and @find(name) is some(unit) { unit.role is :amount } else { true }
+}
+
 fn Names.product(self, terms: [Term]) -> Unit fails Fault {
   // Every name in it is known, and one scale or difference among them makes it a difference.
   claim if succeeds {
@@ -142,13 +171,22 @@ fn Names.product(self, terms: [Term]) -> Unit fails Fault {
     }
   }
 
+  // Its size is the product of their sizes, and it's an ordinary unit if they all are.
+  claim if succeeds { result.size.value().equals(@size_of(terms)) }
+  claim if succeeds and every term in terms { @is_ordinary(term) } { result.role is :amount }
+
   var total = Unit.number(Ratio.of(1))
   for at, term in terms {
     invariant every base: Base {
       total.dimension.power_of(base) == terms[..at].sum(done => @power_in(done, base))
     }
 
+    invariant total.size.value().equals(@size_of(terms[..at]))
+
+    spec before = total.size.value()
     total = total.times(@unit_of(term), term.power) else fail too_extreme(term)
+    proof equal_products(before, @size_of(terms[..at]), @size_in(term), @size_in(term))
+    proof equal_in_turn(total.size.value(), before.times(@size_in(term)), @size_of(terms[..at + 1]))
   }
 
   total

@@ -1,7 +1,7 @@
 // A unit: what it measures, how much of that it is, and what a reading in it stands for.
 
 import ./dimension { Base, Dimension }
-import ./fraction { Fraction, equal_in_turn, equal_sums, whole }
+import ./fraction { Fraction, equal_in_turn, equal_products, equal_sums, whole }
 import ./ratio { Ratio }
 
 pub type Role =
@@ -72,9 +72,19 @@ pub fn Unit.in_bases(self, reading: Ratio) -> Ratio {
 // Returns this times `other` to the `power`, or none if that's too extreme to work with. Levels
 // can't be multiplied, so a scale only brings the size of its step.
 pub fn Unit.times(self, other: Unit, power: i32) -> Unit? {
+  claim if result is some(product) {
+    product.size.value().equals(@size.value().times(other.size.value().power(power)))
+  }
+
+  raised = try other.size.power(power)
+  size = @size.times(raised)
+  spec exact = other.size.value().power(power)
+  proof equal_products(@size.value(), @size.value(), raised.value(), exact)
+  proof equal_in_turn(size.value(), @size.value().times(raised.value()), @size.value().times(exact))
+
   Unit {
     dimension: try @dimension.times(other.dimension, power),
-    size: try @size.times(try other.size.power(power)).bounded(),
+    size: try size.bounded(),
     role: if @role is :amount and other.role is :amount { :amount } else { :difference },
   }
 }
