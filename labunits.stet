@@ -49,6 +49,12 @@ export fn Registry.converter(self, from: [u8], to: [u8]) -> Converter fails Prob
     }
   }
 
+  // Being at a temperature only ever converts to being at one, whatever the lab has defined. So no
+  // chain of converters leads from that to warming, or back.
+  claim if succeeds and @names.read(from).dimension.power_of(:temperature) != 0 {
+    (@names.read(from).role is :level(_)) == (@names.read(to).role is :level(_))
+  }
+
   // The converter has the exact conversion's factor and offset, each rounded once.
   claim if succeeds {
     result.is_rounded_from(Conversion.between(@names.read(from), @names.read(to)))

@@ -246,6 +246,9 @@ pub fn new_name(text: [u8]) -> Text fails Fault {
 }
 
 fn Names.find(self, name: Str) -> Unit? {
+  claim if marks_difference(name) and result is some(unit) { unit.role is :difference }
+  claim marks_difference(name) or identical(result, @units.get(name))
+
   plain = after_difference_mark(name) else return @units.get(name)
   @units.get(plain)?.as_difference()
 }

@@ -2,7 +2,6 @@
 
 import ./dimension { Base }
 import ./names { Names, Prefixes }
-import ./ratio { Ratio }
 import ./unit { Unit }
 
 // It's worked out when the library is built.
@@ -112,8 +111,7 @@ fn define_all(edit names: Names, rows: [(Text, Text)], prefixes: Prefixes) {
 }
 
 fn define_temperatures(edit names: Names) {
-  // Kelvin is a level too. If it were an amount, °C would convert to K, and that to Δ°C.
-  names.add("K", Unit.base(:temperature).counted_from(Ratio.of(0)), :with_prefixes)
+  names.add("K", Unit.base(:temperature), :with_prefixes)
 
   for (spellings, step, zero) in temperature_scales {
     scale = names.read_scale(names.read(step), zero)

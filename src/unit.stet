@@ -20,6 +20,8 @@ pub type Unit {
   pub readonly role: Role = :amount,
 }
   claim @size.value().top != 0
+  // If a temperature were an amount, °C would convert to it, and it to Δ°C.
+  claim @dimension.power_of(:temperature) == 0 or @role is not :amount
 
 // What a reading stands for, in the base units.
 pub spec fn Unit.meaning_of(self, reading: Fraction) -> Fraction {
@@ -36,8 +38,10 @@ pub fn Unit.number(take size: Ratio) -> Unit {
   Unit { dimension: Dimension.plain_number(), size }
 }
 
+// The kelvin is a level, and every other base is an amount.
 pub fn Unit.base(take base: Base) -> Unit {
-  Unit { dimension: Dimension.of(base), size: Ratio.of(1) }
+  role: Role = if base is :temperature { :level(Ratio.of(0)) } else { :amount }
+  Unit { dimension: Dimension.of(base), size: Ratio.of(1), role }
 }
 
 pub fn Unit.scaled(self, factor: Ratio) -> Unit {
