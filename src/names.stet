@@ -47,10 +47,49 @@ pub spec fn Names.keeps_meanings_of(self, earlier: Names) -> Bool {
   }
 }
 
+spec fn is_prefixed(spelling: Str, name: Str) -> Bool {
+  ambiguous.advice(spelling) is none
+    and any (prefix, _) in metric_prefixes { spelling == prefix + name }
+}
+
+spec fn is_scaled_by_prefix(spelling: Str, meaning: Unit, name: Str, unit: Unit) -> Bool {
+  any (prefix, exponent) in metric_prefixes {
+    spelling == prefix + name and meaning.is_multiple_of(unit, whole(10).power(exponent))
+  }
+}
+
+pub spec fn Names.has_room_for(self, name: Str, prefixes: Prefixes) -> Bool {
+  not @units.has(name) and every spelling: Text {
+    if prefixes is :with_prefixes and is_prefixed(spelling, name) {
+      not @units.has(spelling) and not marks_difference(spelling)
+    }
+  }
+}
+
+// Whether `name` means `unit`, it has its prefixed forms if they're wanted, and no other is new.
+pub spec fn Names.has_gained(
+  self,
+  earlier: Names,
+  name: Str,
+  unit: Unit,
+  prefixes: Prefixes,
+) -> Bool {
+  every spelling: Text {
+    if spelling == name {
+      identical(@units.get(spelling), some(unit))
+    } else if prefixes is :with_prefixes and is_prefixed(spelling, name) {
+      @units.get(spelling) is some(meaning) and is_scaled_by_prefix(spelling, meaning, name, unit)
+    } else {
+      identical(@units.get(spelling), earlier.units.get(spelling))
+    }
+  }
+}
+
 pub fn Names.add(edit self, name: Str, unit: Unit, prefixes: Prefixes) fails Taken {
   claim @keeps_meanings_of(old self)
   claim if fails { identical(self, old self) }
-  claim if succeeds { @units.get(name) is some(added) and identical(added, unit) }
+  claim succeeds == (old self).has_room_for(name, prefixes)
+  claim if succeeds { @has_gained(old self, name, unit, prefixes) }
 
   if @units.has(name) { fail Taken { spelling: name } }
 
@@ -60,8 +99,15 @@ pub fn Names.add(edit self, name: Str, unit: Unit, prefixes: Prefixes) fails Tak
     if @units.has(spelling) or marks_difference(spelling) { fail Taken { spelling } }
   }
 
-  for (spelling, meaning) in entries {
+  for at, (spelling, meaning) in entries {
     invariant every known, earlier in old @units { identical(@units.get(known), earlier) }
+    invariant every i in 0..at { @units.has(entries[i].0) }
+    invariant every key, value in @units {
+      (old @units).has(key)
+        or (prefixes is :with_prefixes
+          and is_prefixed(key, name)
+          and is_scaled_by_prefix(key, value, name, unit))
+    }
 
     @units[spelling] = meaning
   }
@@ -70,13 +116,36 @@ pub fn Names.add(edit self, name: Str, unit: Unit, prefixes: Prefixes) fails Tak
 }
 
 fn prefixed_forms(name: Str, unit: Unit) -> List<(Text, Unit)> {
+  claim every (spelling, meaning) in result {
+    is_prefixed(spelling, name) and is_scaled_by_prefix(spelling, meaning, name, unit)
+  }
+
+  claim every spelling: Text {
+    if is_prefixed(spelling, name) {
+      any entry in result { entry.0 == spelling }
+    }
+  }
+
   var entries = List<(Text, Unit)>()
   for (prefix, exponent) in metric_prefixes {
+    invariant every (spelling, meaning) in entries {
+      is_prefixed(spelling, name) and is_scaled_by_prefix(spelling, meaning, name, unit)
+    }
+
     factor = Ratio.of(10).power(exponent) else panic("a prefix is a small power of ten")
     spelling = prefix + name
 
     // Otherwise giving prefixes to the henry would quietly settle what pH means.
-    if ambiguous.advice(spelling) is none { entries.push((spelling, unit.scaled(factor))) }
+    if ambiguous.advice(spelling) is not none { continue }
+
+    meaning = unit.scaled(factor)
+    spec size = unit.size.value()
+    spec exact = whole(10).power(exponent)
+    proof equal_products(size, size, factor.value(), exact)
+    proof equal_in_turn(meaning.size.value(), size.times(factor.value()), size.times(exact))
+    prove is_prefixed(spelling, name)
+    prove is_scaled_by_prefix(spelling, meaning, name, unit)
+    entries.push((spelling, meaning))
   }
 
   entries

@@ -32,6 +32,12 @@ pub spec fn Unit.origin(self) -> Fraction {
   if @role is :level(zero) { zero.value() } else { whole(0) }
 }
 
+pub spec fn Unit.is_multiple_of(self, other: Unit, factor: Fraction) -> Bool {
+  identical(@dimension, other.dimension)
+    and identical(@role, other.role)
+    and @size.value().equals(other.size.value().times(factor))
+}
+
 pub fn Unit.number(take size: Ratio) -> Unit {
   proved require size.value().top != 0
 
@@ -46,6 +52,8 @@ pub fn Unit.base(take base: Base) -> Unit {
 
 pub fn Unit.scaled(self, factor: Ratio) -> Unit {
   proved require factor.value().top != 0
+
+  claim result.is_multiple_of(self, factor.value())
 
   Unit { ..self, size: @size.times(factor) }
 }
