@@ -60,6 +60,12 @@ export fn Registry.converter(self, from: [u8], to: [u8]) -> Converter fails Prob
     result.is_rounded_from(Conversion.between(@names.read(from), @names.read(to)))
   }
 
+  // A text that's refused is blamed for its own fault.
+  claim if @names.read(from) fails fault { fails problem and problem.reports(fault, :from) }
+  claim if @names.read(from) succeeds and @names.read(to) fails fault {
+    fails problem and problem.reports(fault, :to)
+  }
+
   source = @read(:from, from)
   target = @read(:to, to)
   Converter.between(source, target) catch mismatch {
@@ -71,8 +77,24 @@ export fn Registry.converter(self, from: [u8], to: [u8]) -> Converter fails Prob
 // Defines a unit in terms of known ones, as "drop" is "0.05 mL". A name can be defined only once.
 export fn Registry.define(edit self, name: [u8], definition: [u8], prefixes: Prefixes)
     fails Problem {
+  claim terminates
   claim @names.keeps_meanings_of(old @names)
   claim if fails { identical(self, old self) }
+
+  // Unless it's taken, the name comes to mean what the definition did.
+  claim if new_name(name) returns word and (old @names).read(definition) returns unit {
+    if (old @names).has_room_for(word, prefixes) {
+      succeeds and @names.has_gained(old @names, word, unit, prefixes)
+    } else {
+      fails Problem { reason: :name_taken, input: :name, .. }
+    }
+  }
+
+  // A text that's refused is blamed for its own fault.
+  claim if new_name(name) fails fault { fails problem and problem.reports(fault, :name) }
+  claim if new_name(name) succeeds and (old @names).read(definition) fails fault {
+    fails problem and problem.reports(fault, :definition)
+  }
 
   word = read_name(name)
   @add(name, word, @read(:definition, definition), prefixes)
@@ -80,8 +102,21 @@ export fn Registry.define(edit self, name: [u8], definition: [u8], prefixes: Pre
 
 // Defines a unit for a new kind of thing, such as "cell", which converts to no unit known so far.
 export fn Registry.define_base(edit self, name: [u8], prefixes: Prefixes) fails Problem {
+  claim terminates
   claim @names.keeps_meanings_of(old @names)
   claim if fails { identical(self, old self) }
+
+  // Unless it's taken, the name comes to mean one of a base that's called after it.
+  claim if new_name(name) returns word {
+    if (old @names).has_room_for(word, prefixes) {
+      succeeds and @names.has_gained(old @names, word, Unit.base(:own(word)), prefixes)
+    } else {
+      fails Problem { reason: :name_taken, input: :name, .. }
+    }
+  }
+
+  // A text that's refused is blamed for its own fault.
+  claim if new_name(name) fails fault { fails problem and problem.reports(fault, :name) }
 
   word = read_name(name)
   @add(name, word, Unit.base(:own(word)), prefixes)
@@ -90,8 +125,33 @@ export fn Registry.define_base(edit self, name: [u8], prefixes: Prefixes) fails 
 // Defines a scale with an offset. `definition` is the size of one step, and `zero` is the reading,
 // in a known unit, at which this scale reads 0. So "psig" may be "psi" from "14.696 psi".
 export fn Registry.define_scale(edit self, name: [u8], definition: [u8], zero: [u8]) fails Problem {
+  claim terminates
   claim @names.keeps_meanings_of(old @names)
   claim if fails { identical(self, old self) }
+
+  // Unless it's taken, the name comes to mean the scale with that step and zero, and has no
+  // prefixes.
+  claim if new_name(name) returns word
+      and (old @names).read(definition) returns step
+      and (old @names).read_scale(step, zero) returns scale {
+    if (old @names).has_room_for(word, :without_prefixes) {
+      succeeds and @names.has_gained(old @names, word, scale, :without_prefixes)
+    } else {
+      fails Problem { reason: :name_taken, input: :name, .. }
+    }
+  }
+
+  // A text that's refused is blamed for its own fault.
+  claim if new_name(name) fails fault { fails problem and problem.reports(fault, :name) }
+  claim if new_name(name) succeeds and (old @names).read(definition) fails fault {
+    fails problem and problem.reports(fault, :definition)
+  }
+
+  claim if new_name(name) succeeds
+      and (old @names).read(definition) returns step
+      and (old @names).read_scale(step, zero) fails fault {
+    fails problem and problem.reports(fault, :zero)
+  }
 
   word = read_name(name)
   step = @read(:definition, definition)

@@ -155,6 +155,21 @@ pub fn Names.read(self, text: [u8]) -> Unit fails Fault { @evaluate(grammar.pars
 
 // Returns the scale that counts in steps of `step` from the reading in `zero`, such as "273.15 K".
 pub fn Names.read_scale(self, step: Unit, zero: [u8]) -> Unit fails Fault {
+  // The scale has the step's size, and on it 0 stands for what the reading in `zero` does.
+  claim if succeeds {
+    identical(result.dimension, step.dimension)
+      and result.size == step.size
+      and result.role is :level(_)
+  }
+
+  claim if succeeds
+      and grammar.parse_reading(zero) returns (reading, formula)
+      and @evaluate(formula) returns unit {
+    unit.dimension == step.dimension
+      and unit.role is not :difference
+      and result.origin().equals(unit.meaning_of(reading.value()))
+  }
+
   (reading, formula) = grammar.parse_reading(zero)
   unit = @evaluate(formula)
   whole = Span { start: 0, end: zero.size }
@@ -291,6 +306,8 @@ pub fn marks_difference(name: Str) -> Bool { after_difference_mark(name) is not 
 
 // Reads the name for a new unit, which has to be one that unit text can refer to.
 pub fn new_name(text: [u8]) -> Text fails Fault {
+  claim if succeeds { not marks_difference(result) }
+
   whole = Span { start: 0, end: text.size }
   [Token { kind: :name(name), .. }] = tokens.split(text) else fail Fault(
     :bad_name,

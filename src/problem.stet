@@ -43,7 +43,13 @@ pub fn Fault.new(reason: Reason, span: Span, take message: Text) -> Fault {
   Fault { reason, span, message }
 }
 
+pub spec fn Problem.reports(self, fault: Fault, input: Input) -> Bool {
+  @input == input and @reason == fault.reason and @span == fault.span and @message == fault.message
+}
+
 pub fn Fault.located(self, input: Input, text: [u8]) -> Problem {
+  claim result.reports(self, input)
+
   before = text.slice(0, @span.start) else panic("a fault's span is inside its text")
   spot = text.slice(@span.start, @span.end) else panic("a fault's span is inside its text")
   indent = " ".repeat(unicode.display_width(printable(before)))
