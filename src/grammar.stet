@@ -21,14 +21,32 @@ pub type Formula = alone(Term) | compound(List<Term>)
 pub const max_nesting = 32
 
 type Parser { tokens: List<Token>, text_size: Size, at: Size = 0 }
+  claim every token in @tokens { token.span.is_within(@text_size) }
+
+spec fn all_within(terms: [Term], text_size: Size) -> Bool {
+  every term in terms { term.span.is_within(text_size) }
+}
+
+pub spec fn Formula.is_within(self, text_size: Size) -> Bool {
+  match self {
+    :alone(term) => term.span.is_within(text_size)
+    :compound(terms) => all_within(terms, text_size)
+  }
+}
 
 pub fn parse(text: [u8]) -> Formula fails Fault {
+  claim if succeeds { result.is_within(text.size) }
+  claim if fails fault { fault.span.is_within(text.size) }
+
   var parser = Parser { tokens: tokens.split(text), text_size: text.size }
   parser.formula()
 }
 
 // Reads a number and then its unit, as in "-17.5 °C". The number isn't part of the unit.
 pub fn parse_reading(text: [u8]) -> (Ratio, Formula) fails Fault {
+  claim if succeeds { result.1.is_within(text.size) }
+  claim if fails fault { fault.span.is_within(text.size) }
+
   all = tokens.split(text)
   is_negative = all.first()?.kind is some(:minus)
   unsigned = if is_negative { all[1..] } else { all[..] }
@@ -58,6 +76,9 @@ fn Parser.peek(self) -> Token? { @tokens.get(@at) }
 // Stops at a ")" or at the end of the text.
 fn Parser.product(edit self, depth: Size) -> List<Term> fails Fault {
   claim @tokens.size == old @tokens.size and @at >= old @at
+  claim @text_size == old @text_size
+  claim if succeeds { all_within(result, @text_size) }
+  claim if fails fault { fault.span.is_within(@text_size) }
 
   var terms = if @peek()?.kind is some(:over) { List<Term>() } else { @factor(depth) }
   var has_divided = false
@@ -109,6 +130,9 @@ const division_advice =
 
 fn Parser.factor(edit self, depth: Size) -> List<Term> fails Fault {
   claim @tokens.size == old @tokens.size and @at >= old @at + Int(succeeds)
+  claim @text_size == old @text_size
+  claim if succeeds { all_within(result, @text_size) }
+  claim if fails fault { fault.span.is_within(@text_size) }
 
   token = @peek() else fail Fault(
     :bad_syntax,

@@ -151,7 +151,11 @@ fn prefixed_forms(name: Str, unit: Unit) -> List<(Text, Unit)> {
   entries
 }
 
-pub fn Names.read(self, text: [u8]) -> Unit fails Fault { @evaluate(grammar.parse(text)) }
+pub fn Names.read(self, text: [u8]) -> Unit fails Fault {
+  claim if fails fault { fault.span.is_within(text.size) }
+
+  @evaluate(grammar.parse(text))
+}
 
 // Returns the scale that counts in steps of `step` from the reading in `zero`, such as "273.15 K".
 pub fn Names.read_scale(self, step: Unit, zero: [u8]) -> Unit fails Fault {
@@ -169,6 +173,8 @@ pub fn Names.read_scale(self, step: Unit, zero: [u8]) -> Unit fails Fault {
       and unit.role is not :difference
       and result.origin().equals(unit.meaning_of(reading.value()))
   }
+
+  claim if fails fault { fault.span.is_within(zero.size) }
 
   (reading, formula) = grammar.parse_reading(zero)
   unit = @evaluate(formula)
@@ -259,6 +265,14 @@ fn Names.product(self, terms: [Term]) -> Unit fails Fault {
   claim if succeeds { result.size.value().equals(@size_of(terms)) }
   claim if succeeds and every term in terms { @is_ordinary(term) } { result.role is :amount }
 
+  // A refusal points at a term, and unless it's for being out of range, that's an unknown name.
+  claim if fails fault {
+    any term in terms {
+      fault.span == term.span
+        and (fault.reason is :out_of_range or (term.atom is :name(name) and @find(name) is none))
+    }
+  }
+
   var total = Unit.number(Ratio.of(1))
   for at, term in terms {
     invariant every base: Base {
@@ -307,6 +321,7 @@ pub fn marks_difference(name: Str) -> Bool { after_difference_mark(name) is not 
 // Reads the name for a new unit, which has to be one that unit text can refer to.
 pub fn new_name(text: [u8]) -> Text fails Fault {
   claim if succeeds { not marks_difference(result) }
+  claim if fails fault { fault.span.is_within(text.size) }
 
   whole = Span { start: 0, end: text.size }
   [Token { kind: :name(name), .. }] = tokens.split(text) else fail Fault(

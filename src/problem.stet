@@ -20,6 +20,8 @@ pub type Input = from | to | name | definition | zero
 // A part of a text, as offsets in bytes. The byte at `end` isn't included.
 pub data Span { start: Size, end: Size }
 
+pub fn Span.is_within(self, text_size: Size) -> Bool { @start <= @end <= text_size }
+
 // A refusal, with all that's needed to show it to the person who typed the text.
 pub data Problem {
   reason: Reason,
@@ -48,10 +50,13 @@ pub spec fn Problem.reports(self, fault: Fault, input: Input) -> Bool {
 }
 
 pub fn Fault.located(self, input: Input, text: [u8]) -> Problem {
+  require @span.is_within(text.size)
+  proved require @span.is_within(text.size)
+
   claim result.reports(self, input)
 
-  before = text.slice(0, @span.start) else panic("a fault's span is inside its text")
-  spot = text.slice(@span.start, @span.end) else panic("a fault's span is inside its text")
+  before = text[..@span.start]
+  spot = text[@span.start..@span.end]
   indent = " ".repeat(unicode.display_width(printable(before)))
   carets = "^".repeat(max(unicode.display_width(printable(spot)), 1))
   excerpt = "{printable(text)}\n{indent}{carets}"

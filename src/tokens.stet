@@ -15,8 +15,14 @@ const raised_digits: List<Char> = ['⁰', '¹', '²', '³', '⁴', '⁵', '⁶',
 
 // It takes bytes, since a C program may have been given text in some other encoding.
 pub fn split(typed: [u8]) -> List<Token> fails Fault {
+  claim if succeeds {
+    every token in result { token.span.is_within(typed.size) }
+  }
+
+  claim if fails fault { fault.span.is_within(typed.size) }
+
   text = typed.utf8() else {
-    start = typed.find_invalid_utf8() else panic("the text was just found to be invalid")
+    start = typed.find_invalid_utf8() else never
     fail Fault(:not_utf8, Span { start, end: start + 1 }, "this text isn't in UTF-8")
   }
 
@@ -43,7 +49,8 @@ fn since(input: Scanner, start: Size) -> Span { Span { start, end: input.offset(
 
 // This and the functions below begin just after a token's first character, which is at `start`.
 fn read_token(edit input: Scanner, start: Size, first: Char) -> Kind fails Fault {
-  claim input.remaining() <= old input.remaining()
+  claim input.remaining() <= old input.remaining() and input.text.size == old input.text.size
+  claim if fails fault { fault.span == since(input, start) }
 
   if starts_name(first) {
     _ = input.eat_chars_while(c => starts_name(c) or c.is_digit())
