@@ -10,6 +10,7 @@ import ./src/converter { Conversion, Converter, measure_the_same, mix_level_and_
 import ./src/explain { Typed, explain }
 import ./src/names { Names, Prefixes, marks_difference, new_name }
 import ./src/problem { Fault, Input, Problem, Span }
+import ./src/ratio { Ratio }
 import ./src/starter { starter }
 import ./src/unit { Unit }
 
@@ -31,6 +32,7 @@ export fn Registry.new() -> Registry { Registry { names: starter } }
 // Returns a converter for readings in `from` that are wanted in `to`, or explains why there's none.
 export fn Registry.converter(self, from: [u8], to: [u8]) -> Converter fails Problem {
   claim terminates
+  claim never panics except ["deep recursion", ratio.divided_exactly, Ratio.to_float]
 
   // There's a converter only if both texts were understood, and their units go together.
   claim if succeeds {
@@ -78,6 +80,7 @@ export fn Registry.converter(self, from: [u8], to: [u8]) -> Converter fails Prob
 export fn Registry.define(edit self, name: [u8], definition: [u8], prefixes: Prefixes)
     fails Problem {
   claim terminates
+  claim never panics except ["deep recursion", ratio.divided_exactly, names.prefixed_forms]
   claim @names.keeps_meanings_of(old @names)
   claim if fails { identical(self, old self) }
 
@@ -103,6 +106,7 @@ export fn Registry.define(edit self, name: [u8], definition: [u8], prefixes: Pre
 // Defines a unit for a new kind of thing, such as "cell", which converts to no unit known so far.
 export fn Registry.define_base(edit self, name: [u8], prefixes: Prefixes) fails Problem {
   claim terminates
+  claim never panics except ["deep recursion", ratio.divided_exactly, names.prefixed_forms]
   claim @names.keeps_meanings_of(old @names)
   claim if fails { identical(self, old self) }
 
@@ -126,6 +130,7 @@ export fn Registry.define_base(edit self, name: [u8], prefixes: Prefixes) fails 
 // in a known unit, at which this scale reads 0. So "psig" may be "psi" from "14.696 psi".
 export fn Registry.define_scale(edit self, name: [u8], definition: [u8], zero: [u8]) fails Problem {
   claim terminates
+  claim never panics except ["deep recursion", ratio.divided_exactly, names.prefixed_forms]
   claim @names.keeps_meanings_of(old @names)
   claim if fails { identical(self, old self) }
 
