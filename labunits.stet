@@ -40,14 +40,17 @@ export fn Registry.converter(self, from: [u8], to: [u8]) -> Converter fails Prob
       and not mix_level_and_difference(@names.read(from), @names.read(to))
   }
 
-  // Units that go together are refused only if a double can't hold the conversion.
+  // A mismatch is given its true reason, and units that go together are refused only if a double
+  // can't hold the conversion.
   claim if @names.read(from) returns a and @names.read(to) returns b {
-    if measure_the_same(a, b) and not mix_level_and_difference(a, b) {
-      if Conversion.between(a, b).fits_doubles() {
-        succeeds
-      } else {
-        fails Problem { reason: :out_of_range, .. }
-      }
+    if not measure_the_same(a, b) {
+      fails Problem { reason: :different_things, .. }
+    } else if mix_level_and_difference(a, b) {
+      fails Problem { reason: :level_and_difference, .. }
+    } else if Conversion.between(a, b).fits_doubles() {
+      succeeds
+    } else {
+      fails Problem { reason: :out_of_range, .. }
     }
   }
 

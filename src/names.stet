@@ -196,6 +196,7 @@ pub fn Names.read_scale(self, step: Unit, zero: [u8]) -> Unit fails Fault {
 fn Names.evaluate(self, formula: Formula) -> Unit fails Fault {
   // No offset gets into a compound unit.
   claim if succeeds and formula is :compound(_) { result.role is not :level(_) }
+  claim if succeeds and formula is :compound(terms) { identical(result, @product(terms)) }
 
   // A name by itself means just what it was defined as, and is refused only if it's unknown or
   // huge.
