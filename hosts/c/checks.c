@@ -146,6 +146,34 @@ static void a_lab_can_have_many_units(labunits_Registry *lab) {
   labunits_drop_Converter(&converter);
 }
 
+static void expect_blame(labunits_NothingOrProblem defined, labunits_Input input, int start, int end) {
+  CHECK(defined.kind == labunits_NothingOrProblem_failed && defined.failed.input == input);
+  CHECK(defined.failed.span.start == start && defined.failed.span.end == end);
+  labunits_drop_Problem(&defined.failed);
+}
+
+static void a_refused_scale_blames_its_argument_and_leaves_the_name_free(labunits_Registry *lab) {
+  labunits_Bytes name = bytes("psig"), step = bytes("psi"), zero = bytes("1 atm");
+  expect_blame(labunits_Registry_define_scale(lab, bytes("ft"), step, zero), labunits_Input_name, 0, 2);
+  expect_blame(labunits_Registry_define_scale(lab, name, bytes("N/mm2"), zero), labunits_Input_definition, 2, 5);
+  expect_blame(labunits_Registry_define_scale(lab, name, step, bytes("1 atmos")), labunits_Input_zero, 2, 7);
+  CHECK(labunits_Registry_define_scale(lab, name, step, zero).kind == labunits_NothingOrProblem_ok);
+
+  labunits_Converter converter = accepted(lab, "psig", "kPa");
+  CHECK(near(labunits_Converter_convert(&converter, 1), 108.21975729316836));
+  labunits_drop_Converter(&converter);
+}
+
+static void a_base_gets_no_prefixes_unless_asked(labunits_Registry *lab) {
+  labunits_NothingOrProblem defined =
+      labunits_Registry_define_base(lab, bytes("cell"), labunits_Prefixes_without_prefixes);
+  CHECK(defined.kind == labunits_NothingOrProblem_ok);
+
+  labunits_Problem problem = refused(lab, "kcell", "cell");
+  CHECK(problem.reason == labunits_Reason_unknown_unit && problem.input == labunits_Input_from);
+  labunits_drop_Problem(&problem);
+}
+
 int main(void) {
   a_converter_outlives_its_registry();
 
@@ -157,5 +185,7 @@ int main(void) {
   a_megabyte_of_text_is_read_on_a_small_stack(&lab);
   a_large_batch_is_converted_to_its_end(&lab);
   a_lab_can_have_many_units(&lab);
+  a_refused_scale_blames_its_argument_and_leaves_the_name_free(&lab);
+  a_base_gets_no_prefixes_unless_asked(&lab);
   labunits_drop_Registry(&lab);
 }
