@@ -117,13 +117,13 @@ proof fn keeps_meaning(
   distributes(reading, exact.factor.value(), exact.offset.value(), step)
   equal_in_turn(shifted, gap, distance)
   equal_products(reading, reading, scaled, source.size.value())
+
+  // The two parts are the reading's steps, and the distance between the two zeros.
   equal_sums(reading.times(scaled), in_bases, shifted, distance)
+
+  // So the converted reading's steps are their sum, and adding the target's zero gives the
+  // source's.
   equal_in_turn(converted, spread, in_bases.plus(distance))
   equal_sums(converted, in_bases.plus(distance), target.origin(), target.origin())
   adds_back(in_bases, source.origin(), target.origin())
-  equal_in_turn(
-    converted.plus(target.origin()),
-    in_bases.plus(distance).plus(target.origin()),
-    source.meaning_of(reading),
-  )
 }

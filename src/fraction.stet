@@ -82,8 +82,6 @@ pub proof fn adds_back(a: Fraction, b: Fraction, c: Fraction) {
   require a.bottom != 0, b.bottom != 0, c.bottom != 0
 
   claim a.plus(b.plus(c.negated())).plus(c).equals(a.plus(b))
-
-  cancels(a.plus(b), a.plus(b.plus(c.negated())).plus(c), c.bottom * c.bottom)
 }
 
 proof fn cancels(short: Fraction, long: Fraction, common: Int) {

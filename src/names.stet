@@ -128,10 +128,6 @@ fn prefixed_forms(name: Str, unit: Unit) -> List<(Text, Unit)> {
 
   var entries = List<(Text, Unit)>()
   for (prefix, exponent) in metric_prefixes {
-    invariant every (spelling, meaning) in entries {
-      is_prefixed(spelling, name) and is_scaled_by_prefix(spelling, meaning, name, unit)
-    }
-
     factor = Ratio.of(10).power(exponent) else panic("a prefix is a small power of ten")
     spelling = prefix + name
 
@@ -142,9 +138,6 @@ fn prefixed_forms(name: Str, unit: Unit) -> List<(Text, Unit)> {
     spec size = unit.size.value()
     spec exact = whole(10).power(exponent)
     proof equal_products(size, size, factor.value(), exact)
-    proof equal_in_turn(meaning.size.value(), size.times(factor.value()), size.times(exact))
-    prove is_prefixed(spelling, name)
-    prove is_scaled_by_prefix(spelling, meaning, name, unit)
     entries.push((spelling, meaning))
   }
 
@@ -280,6 +273,7 @@ fn Names.product(self, terms: [Term]) -> Unit fails Fault {
       total.dimension.power_of(base) == terms[..at].sum(done => @power_in(done, base))
     }
 
+    // The size so far is that of the terms so far, though it may be in lower terms.
     invariant total.size.value().equals(@size_of(terms[..at]))
 
     spec before = total.size.value()

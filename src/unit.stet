@@ -75,10 +75,8 @@ pub fn Unit.in_bases(self, reading: Ratio) -> Ratio {
   claim result.value().equals(@meaning_of(reading.value()))
 
   steps = reading.times(@size)
-  total = steps.plus(@zero())
   proof equal_sums(steps.value(), reading.value().times(@size.value()), @origin(), @origin())
-  proof equal_in_turn(total.value(), steps.value().plus(@origin()), @meaning_of(reading.value()))
-  total
+  steps.plus(@zero())
 }
 
 // Returns this times `other` to the `power`, or none if that's too extreme to work with. Levels
@@ -92,7 +90,6 @@ pub fn Unit.times(self, other: Unit, power: i32) -> Unit? {
   size = @size.times(raised)
   spec exact = other.size.value().power(power)
   proof equal_products(@size.value(), @size.value(), raised.value(), exact)
-  proof equal_in_turn(size.value(), @size.value().times(raised.value()), @size.value().times(exact))
 
   Unit {
     dimension: try @dimension.times(other.dimension, power),
