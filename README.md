@@ -66,7 +66,7 @@ Case matters. Text with two readings is refused, such as `J/kg*K`, `mg/100 mL`, 
 - **Prefixes:** a f p n µ (or u) m c d da h k M G T
 - **Units that take them:** g m s A K mol cd L (or l) M kat Hz rad N Pa bar Torr J cal_th cal_it eV W
   Wh C Ah V Ω (or ohm) S F Wb T H
-- **Other units:** °C °F °R (or degC degF degR) % ppm ppb sec min h hr d day rev deg ° rpm Å angstrom
+- **Other units:** °C °F °R (or ℃ ℉ degC degF degR) % ppm ppb sec min h hr d day rev deg ° rpm Å angstrom
   in ft yd mi cc gal_us gal_uk floz_us floz_uk mcg lb oz_av g0 kgf lbf atm psi mmHg inHg cmH2O inH2O
   cP cSt
 

@@ -52,6 +52,34 @@ test "factors agree with the published ones" {
   }
 }
 
+// Seven digits would let a slip in a longer definition through. Each of these is the double nearest
+// to the unit's defined value, which was worked out separately with exact fractions.
+test "defined factors are right to the last bit" {
+  for (from, to, factor) in [
+    ("psi", "Pa", 6894.757293168362),
+    ("Torr", "Pa", 133.32236842105263),
+    ("mmHg", "Pa", 133.322387415),
+    ("inHg", "Pa", 3386.388640341),
+    ("cmH2O", "Pa", 98.0665),
+    ("inH2O", "Pa", 249.08891),
+    ("lbf", "N", 4.4482216152605),
+    ("kgf", "N", 9.80665),
+    ("oz_av", "kg", 0.028349523125),
+    ("mi", "m", 1609.344),
+    ("gal_us", "m^3", 0.003785411784),
+    ("gal_uk", "m^3", 0.00454609),
+    ("floz_us", "m^3", 2.95735295625e-5),
+    ("floz_uk", "m^3", 2.84130625e-5),
+    ("eV", "J", 1.602176634e-19),
+    ("cal_th", "J", 4.184),
+    ("cal_it", "J", 4.1868),
+    ("deg", "rad", 0.017453292519943295),
+    ("rpm", "rad/s", 0.10471975511965978),
+  ] {
+    expect convert(1.0, from, to) == factor
+  }
+}
+
 test "the SI's derived units are what its brochure says" {
   for (name, in_bases) in [
     ("N", "kg m s^-2"),

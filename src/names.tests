@@ -35,3 +35,24 @@ test "each prefix has its own factor" {
     expect starter.read(name) == starter.read("{meters} m")
   }
 }
+
+// One name too many is a guess at text that should be refused.
+test "the starter names are just those that README.md lists" {
+  metric = "g m s A K mol cd L l M kat Hz rad N Pa bar Torr J cal_th cal_it eV W Wh C Ah V "
+    + "\u{3a9} \u{2126} ohm S F Wb T H"
+  others = "°C °F °R ℃ ℉ degC degF degR % ppm ppb sec min h hr d day rev deg ° rpm \u{c5} \u{212b} "
+    + "angstrom in ft yd mi cc gal_us gal_uk floz_us floz_uk mcg lb oz_av g0 kgf lbf atm psi mmHg "
+    + "inHg cmH2O inH2O cP cSt"
+
+  var listed = Set<Text>()
+  for name in "{metric} {others}".words() { listed.add(name) }
+  for name in metric.words() {
+    for prefix in "a f p n \u{b5} \u{3bc} u m c d da h k M G T".words() {
+      if prefix + name != "pH" { listed.add(prefix + name) }
+    }
+  }
+
+  known = Set.of(starter.units.keys())
+  expect known.difference(listed).is_empty()
+  expect listed.difference(known).is_empty()
+}
