@@ -342,8 +342,18 @@ pub fn new_name(text: [u8]) -> Text fails Fault {
 }
 
 fn Names.find(self, name: Str) -> Unit? {
-  claim if marks_difference(name) and result is some(unit) { unit.role is :difference }
+  // Only an exact spelling is found, and a mark changes nothing but its role.
   claim marks_difference(name) or identical(result, @units.get(name))
+  claim if after_difference_mark(name) is some(plain) {
+    if @units.get(plain) is some(unit) {
+      result is some(change)
+        and change.role is :difference
+        and identical(change.size, unit.size)
+        and identical(change.dimension, unit.dimension)
+    } else {
+      result is none
+    }
+  }
 
   plain = after_difference_mark(name) else return @units.get(name)
   @units.get(plain)?.as_difference()
