@@ -32,6 +32,8 @@
   second name for a scale may.
 - A name can't begin with `e` or `E` and a digit. With a unit `E2`, `5E2` would have two readings.
 - A lab may define an ambiguous name such as `gal`, but a prefix never does that for it.
+- If several arguments are wrong, the first is blamed. A taken name is only reported once the rest of
+  its definition is right.
 - A mismatch is the fault of neither text, so its spot is the whole of the wanted unit.
 - A reading that's NaN or infinite stays so, and one that outgrows a double becomes infinite.
 - These are refused as out of range: a unit of size zero, parentheses more than 32 deep, a power

@@ -72,14 +72,28 @@ Case matters. Text with two readings is refused, such as `J/kg*K`, `mg/100 mL`, 
 
 ## What's proved
 
-- Two units get no converter if they measure different things, or if one is a level and the other a
-  difference. Any other two get one, unless they're refused as out of range.
-- Once a compound unit is parsed into terms, it measures what those terms do together, and every
-  name in it is a known one. It never has an offset, and one scale in it makes it a difference.
-- A batch gets each of its readings converted once, just as it would be by itself.
-- A definition never changes what a known name means, and one that's refused changes nothing.
-- Asking for a converter always comes to an end, and no typed text can put an index out of range in
-  the library's own code.
+The proofs about meaning start from the names, numbers and powers that a text was parsed into.
+
+- **Units.** A name by itself means what it was defined as. A compound has only known names, and
+  measures what its terms do together, with exactly the product of their sizes. It never has an
+  offset, and one scale in it makes it a difference.
+- **Mismatches.** Two units get no converter if they measure different things, or if one is a level
+  and the other a difference, and the reason says which. No chain of converters leads from being at
+  a temperature to a change in one, whatever a lab defines.
+- **Conversions.** Any other two units get a converter just if their exact factor and offset are each
+  zero or within a double's normal range. With those exact numbers, a converted reading stands for
+  just what the reading did, and the converter holds those two numbers rounded. The rounding is only
+  tested.
+- **Batches.** Each reading is converted once, just as it would be by itself.
+- **Definitions.** If its texts are accepted, a definition is refused only when one of its spellings
+  is taken. Otherwise the name gets that unit, base or scale, its prefixed forms exist just if they
+  were asked for, and no other name is added. A scale has the step's size, and reads 0 at the given
+  zero. No known name changes its meaning, and a refused definition changes nothing.
+- **Errors.** A text that can't be read is blamed on its own argument, at a spot inside it.
+- **Safety.** Every call that reads text comes to an end. It can't abort, except at the three checks
+  below, or by running out of memory or stack.
+
+The proofs assume the claims of the libraries that come with Stet, and don't cover the generated C.
 
 The C header lists the claims too. In the header of a plain `stet build`, all are "not proved", since
 a build runs no proofs. In a release's, that's said only of the two `every method` claims on the
@@ -87,14 +101,22 @@ registry. They are proved, and the same header lists them as proved under each `
 
 ## What's only tested
 
-- Parsing text into terms, the spots and words of errors, and which names are ambiguous.
-- The starter units, against published factors, and the sizes, zeros and arithmetic of conversions,
-  against a plain model. Sizes are exact fractions, and a converter's factor and offset are each
-  rounded once.
-- Which conversions are out of range.
+- Parsing, and so that text with two readings is refused. It's compared with a plain grammar on every
+  text of up to seven pieces, and each way to write a sign, a number or a power is tried.
+- That an error's spot is the troublesome one, by planting mistakes in each argument. The words of
+  errors, which names are ambiguous, and which names a lab may choose.
+- The starter's names and units, against published factors, and the factor of each prefix.
+- That a new base converts to nothing else, and that a scale with a fitting zero is accepted. A plain
+  model of a lab's definitions checks those, with all of their other effects.
+- When a single unit is refused as out of range, for its size, its powers or its nesting.
+- That the factor and the offset are rounded to the nearest double, and the multiplication and the
+  addition that then convert a reading.
 - The C interface, with several threads, a megabyte of text on a 256 KB stack, and ten million
   readings.
 
-Seven assumptions are checked at run time, such as that no unit's size is zero and that an error's
-spot is inside its text. Generated text has broken none. A broken one would abort the program, as
-running out of memory does, unless the call is made inside `labunits_TRY`.
+## What's checked at run time
+
+Three assumptions are checked whenever they're used: cancelling a fraction leaves no remainder, a
+fraction in a double's range can be rounded to one, and a prefix's factor is within the limit on
+sizes. Generated text has broken none. A broken one would abort the program, as running out of memory
+does, unless the call is made inside `labunits_TRY`.
