@@ -125,6 +125,11 @@ test refusal {
   "1e200", "1e-200" => "out_of_range in to at 1e-200"
 }
 
+test "a number isn't left above the line when its unit may take it below" {
+  expect refusal("mg·100 mL⁻¹", "mg/dL") == "ambiguous in from at ⁻¹"
+  expect refusal("mL/min", "mL*min^-1*1.73 m^-2") == "ambiguous in to at ^-2"
+}
+
 test "the limits on a unit are where the notes say" {
   expect refusal("2^4095", "2^4094") == "accepted"
   expect refusal("2^-4095", "2^-4094") == "accepted"
