@@ -25,6 +25,9 @@
 - Angle is a base quantity. So `rpm` converts to `rad/s` and `rev/s`, but not to `Hz`.
 - A number makes a unit a compound, so `0.1 °C` is a difference. An instrument that reports a
   temperature in tenths of a degree needs a scale of its own, with that step and the zero `0 °C`.
+- A number before a unit with a negative power is refused only if a name comes before it, inside the
+  same parentheses, and no sign follows it. So `10⁻⁶ K⁻¹`, `mg*100*mL^-1` and `mg*(100 mL^-1)` all
+  multiply by their number.
 - An ordinary unit such as `psi` converts both to a lab's scale, as an absolute level, and to a
   difference. Only temperatures always say which they are.
 - A name can't be defined twice, or removed. A unit can't take prefixes if one of the prefixed names

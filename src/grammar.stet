@@ -81,19 +81,41 @@ fn Parser.product(edit self, depth: Size) -> List<Term> fails Fault {
   claim if fails fault { fault.span.is_within(@text_size) }
 
   var terms = if @peek()?.kind is some(:over) { List<Term>() } else { @factor(depth) }
-  var has_divided = false
+  var has_divided = false, has_name = terms.any(is_name)
   while @peek() is some(token) and token.kind is not :close {
     decreases @tokens.size - @at
 
     if @refusal_of_join(token, has_divided) is some(fault) { fail fault }
 
+    is_counted = token.kind is :name(_) | :open and @is_after_number()
     if token.kind is :times | :over { @at += 1 }
     has_divided = token.kind is :over
     factor = @factor(depth)
+
+    // "mg·100 mL⁻¹" is how many people write mg/(100 mL). In "10⁻⁶ K⁻¹" no name comes before the
+    // number, so it's only a multiplier.
+    if has_name and is_counted and @negative_power_behind() is some(span) {
+      fail Fault(:ambiguous, span, count_advice)
+    }
+
+    has_name = has_name or factor.any(is_name)
     terms.append(if has_divided { raised(factor, -1, token.span) } else { factor })
   }
 
   terms
+}
+
+fn is_name(term: Term) -> Bool { term.atom is :name(_) }
+
+// Whether the factor that was just read is a number, with or without a power.
+fn Parser.is_after_number(self) -> Bool {
+  back = if @tokens.get(@at - 1)?.kind is some(:power(_)) { 2 } else { 1 }
+  @tokens.get(@at - back)?.kind is some(:number(_))
+}
+
+fn Parser.negative_power_behind(self) -> Span? {
+  last = try @tokens.get(@at - 1)
+  if last.kind is :power(power) and power < 0 { last.span } else { none }
 }
 
 // Says why `token`, which is the next one, can't add another factor to a product.
@@ -127,6 +149,9 @@ const fraction_advice =
 
 const division_advice =
   "this could be above or below the / before it; add parentheses, as in J/(kg*K) or mg/(100 mL)"
+
+const count_advice =
+  "this power could take the number before its unit too; write mg/(100 mL) or 100*mg/mL"
 
 fn Parser.factor(edit self, depth: Size) -> List<Term> fails Fault {
   claim @tokens.size == old @tokens.size and @at >= old @at + Int(succeeds)

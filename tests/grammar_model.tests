@@ -9,6 +9,7 @@ table Piece   | text: Str {
   spaced_name | " m"
   number      | " 2"
   cubed       | "^3"
+  inverted    | "^-1"
   times       | "*"
   over        | "/"
   minus       | "-"
@@ -21,7 +22,8 @@ type Verdict = alone(Span) | compound(List<(Span, Int)>) | refused(Reason, Span)
 
 fn Piece.is_atom(self) -> Bool { self is :name | :spaced_name | :number }
 fn Piece.opens(self) -> Bool { self is :open | :spaced_open }
-fn Piece.ends_factor(self) -> Bool { @is_atom() or self is :cubed | :close }
+fn Piece.is_power(self) -> Bool { self is :cubed | :inverted }
+fn Piece.ends_factor(self) -> Bool { @is_atom() or @is_power() or self is :close }
 
 fn text_of(pieces: [Piece]) -> Text { pieces.map(piece => Text(piece.text)).join("") }
 
@@ -51,6 +53,15 @@ fn follows_division(pieces: [Piece], at: Int) -> Bool {
   }
 }
 
+// Whether the factor that ends at `last` comes straight after a number, which has a name somewhere
+// before it inside the same parentheses.
+fn follows_name_and_number(pieces: [Piece], last: Int) -> Bool {
+  first = if pieces[last] is :close { enclosing(pieces, last) else 0 } else { last }
+  start = enclosing(pieces, first) else 0
+  pieces[..first] is [.., :number] | [.., :number, :cubed | :inverted]
+    and pieces[start..first].any(piece => piece is :name | :spaced_name)
+}
+
 fn objection(pieces: [Piece], at: Int) -> Reason? {
   piece = pieces[at]
   previous = pieces.get(at - 1) else Piece.open
@@ -63,8 +74,10 @@ fn objection(pieces: [Piece], at: Int) -> Reason? {
     :minus => :bad_syntax
     :close => if enclosing(pieces, at) is none { :bad_syntax } else { none }
     :number => :ambiguous
-    :cubed => if previous is :cubed { :ambiguous } else { none }
-    :over => if previous is :cubed and pieces.get(at + 1) is some(:number) {
+    :cubed | :inverted if previous.is_power() => :ambiguous
+    :cubed => none
+    :inverted => if follows_name_and_number(pieces, at - 1) { :ambiguous } else { none }
+    :over => if previous.is_power() and pieces.get(at + 1) is some(:number) {
       :ambiguous
     } else {
       none
@@ -89,7 +102,11 @@ fn first_objection(pieces: [Piece]) -> Verdict? {
 // What the "/" before a factor and the power after it do to everything inside it.
 fn effect(pieces: [Piece], first: Int, last: Int) -> Int {
   sign = if pieces.get(first - 1) is some(:over) { -1 } else { 1 }
-  if pieces.get(last + 1) is some(:cubed) { sign * 3 } else { sign }
+  match pieces.get(last + 1) {
+    some(:cubed) => sign * 3
+    some(:inverted) => -sign
+    else => sign
+  }
 }
 
 fn power_of(pieces: [Piece], atom: Int) -> Int {

@@ -27,6 +27,7 @@ table Mistake    | lead: Str       | spot: Str     | trail: Str | reason: Reason
   gallon         | ""              | "gal"         | "^-1"      | :ambiguous
   after_division | "(mL/min/kg"    | "×"           | "h)"       | :ambiguous
   after_number   | "(mg/100 "      | "mL"          | ")"        | :ambiguous
+  counted        | "mg·100 mL"     | "⁻¹"          | ""         | :ambiguous
   fraction       | "(Hz^1"         | "/"           | "2)"       | :ambiguous
   two_powers     | "m²"            | "^ 3"         | ""         | :ambiguous
   two_numbers    | "(1 "           | "500"         | " mL)"     | :ambiguous
