@@ -130,6 +130,14 @@ test "a number isn't left above the line when its unit may take it below" {
   expect refusal("mL/min", "mL*min^-1*1.73 m^-2") == "ambiguous in to at ^-2"
 }
 
+test "one number isn't read as a product of its parts" {
+  expect refusal("10*9/L", "10^9/L") == "ambiguous in from at *"
+  expect refusal("10^9/L", "10E9/L") == "ambiguous in to at 10E9"
+  expect refusal("28.0855(3) g/mol", "g/mol") == "ambiguous in from at ("
+  expect refusal("mL/min/(1·73 m²)", "mL/min/m^2") == "ambiguous in from at ·"
+  expect zero_refusal("1 (1/2) K") == "ambiguous in zero at ("
+}
+
 test "the limits on a unit are where the notes say" {
   expect refusal("2^4095", "2^4094") == "accepted"
   expect refusal("2^-4095", "2^-4094") == "accepted"
