@@ -62,3 +62,88 @@ test "a number that has one reading beside a negative power is accepted" {
     expect is_read_as(lab, text, meant)
   }
 }
+
+// In a unit, at its start or further in, and as a scale's zero.
+fn is_number_never_misread(text: Str, meant: Str) -> Bool {
+  var lab = Registry.new()
+  for (before, after) in [("", ""), ("", " mL"), ("", "/µL"), ("g*", "/L"), ("g/(", " m²)")] {
+    if not is_never_misread(lab, "{before}{text}{after}", "{before}({meant}){after}") {
+      return false
+    }
+  }
+
+  lab.define_scale("probe", "psi", "{text} psi") catch _ { return true }
+  lab.converter("probe", "({meant}) psi").convert(0.0) == 1.0
+}
+
+test "a power of ten is never read as anything else" {
+  sign = each("", "-")
+  exponent = each(1, 3, 9, 12)
+  power = "{sign}{exponent}"
+  meant = "1e{power}"
+  for text in [
+    "10^{power}",
+    "10*{power}",
+    "10**{power}",
+    "10E{power}",
+    "10e{power}",
+    "10E{if sign == "" { "+" } else { "-" }}0{exponent}",
+    "10({power})",
+    "10 ({power})",
+    "10 {power}",
+    "10~{power}",
+    "x10^{power}",
+    "×10^{power}",
+    "E{power}",
+  ] {
+    expect is_number_never_misread(text, meant)
+    expect is_number_never_misread("5×{text}", "5*{meant}")
+  }
+}
+
+test "nor is a number with a fraction, groups of digits or an uncertainty" (whole: u8, part: u8) {
+  digits = Int(part).zero_pad(3)
+  units = Int(whole) + 1
+  for point in [".", ",", "·", "⋅"] {
+    expect is_number_never_misread("{units}{point}{digits}", "{units}.{digits}")
+    expect is_number_never_misread("{units}{point}{digits}e3", "{units}{digits}")
+    expect is_number_never_misread("{units}{point}{digits}×10³", "{units}{digits}")
+  }
+
+  for gap in [",", " ", "\u{2009}", "'", "_"] {
+    expect is_number_never_misread("{units}{gap}{digits}", "{units}{digits}")
+  }
+
+  for gap in ["", " "] {
+    for half in ["½", " 1/2", "-1/2", "(1/2)"] {
+      expect is_number_never_misread("{units}{gap}{half}", "{units}.5")
+    }
+
+    for doubt in ["(3)", "(15)", "(0.2)", "±0.2"] {
+      expect is_number_never_misread("{units}.{digits}{gap}{doubt}", "{units}.{digits}")
+    }
+  }
+}
+
+test "a product of numbers that has one reading is accepted" {
+  lab = Registry.new()
+  for (text, meant) in [
+    ("24*60*60 s", "d"),
+    ("10 * 9", "90"),
+    ("10×9", "90"),
+    ("9*10", "90"),
+    ("110*9", "990"),
+    ("10*10^3", "1e4"),
+    ("10.0E3", "1e4"),
+    ("100e3", "1e5"),
+    ("10eV", "daeV"),
+    ("2·10³", "2000"),
+    ("2.5·4", "10"),
+    ("2 · 5", "10"),
+    ("2*(3)", "6"),
+    ("2 (3 mL)", "6 mL"),
+    ("2(10^3)", "2000"),
+  ] {
+    expect is_read_as(lab, text, meant)
+  }
+}
