@@ -28,6 +28,9 @@
 - A number before a unit with a negative power is refused only if a name comes before it, inside the
   same parentheses, and no sign follows it. So `10⁻⁶ K⁻¹`, `mg*100*mL^-1` and `mg*(100 mL^-1)` all
   multiply by their number.
+- Text that some people write for one number isn't read as another. That's `10` with an exponent or
+  a `*` (`10e3`, `10*9`), a raised dot after a whole number (`1·73`), and a number or a fraction in
+  parentheses after a number (`10(9)`, `1 (1/2)`). `10 * 9`, `10×9`, `2·10³` and `2*(3)` are products.
 - An ordinary unit such as `psi` converts both to a lab's scale, as an absolute level, and to a
   difference. Only temperatures always say which they are.
 - A name can't be defined twice, or removed. A unit can't take prefixes if one of the prefixed names

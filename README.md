@@ -61,7 +61,7 @@ A lab adds its own units to a registry, as hosts/c/acquire.c does:
 | Say "by ten degrees" | `Δ°C`, `delta_degC` or `ΔK`. A scale in a compound, such as `°C/min`, is a difference too |
 
 Case matters. Text with two readings is refused, such as `J/kg*K`, `mg/100 mL`, `mg·100 mL⁻¹`,
-`Hz^1/2`, `gal`, `oz`, `cal` and `pH`.
+`Hz^1/2`, `10*9/L`, `10E9/L`, `1·73`, `28.0855(3)`, `gal`, `oz`, `cal` and `pH`.
 
 - **Prefixes:** a f p n µ (or u) m c d da h k M G T
 - **Units that take them:** g m s A K mol cd L (or l) M kat Hz rad N Pa bar Torr J cal_th cal_it eV W

@@ -5,6 +5,7 @@
 //
 // The first factor can be left out before a "/", as in "/min".
 
+import ./numerals
 import ./problem { Fault, Span }
 import ./ratio { Ratio }
 import ./tokens { Token }
@@ -38,7 +39,7 @@ pub fn parse(text: [u8]) -> Formula fails Fault {
   claim if succeeds { result.is_within(text.size) }
   claim if fails fault { fault.span.is_within(text.size) }
 
-  var parser = Parser { tokens: tokens.split(text), text_size: text.size }
+  var parser = Parser { tokens: tokens_of(text), text_size: text.size }
   parser.formula()
 }
 
@@ -47,7 +48,7 @@ pub fn parse_reading(text: [u8]) -> (Ratio, Formula) fails Fault {
   claim if succeeds { result.1.is_within(text.size) }
   claim if fails fault { fault.span.is_within(text.size) }
 
-  all = tokens.split(text)
+  all = tokens_of(text)
   is_negative = all.first()?.kind is some(:minus)
   unsigned = if is_negative { all[1..] } else { all[..] }
   [Token { kind: :number(number), .. }, next, ..] = unsigned else {
@@ -59,6 +60,18 @@ pub fn parse_reading(text: [u8]) -> (Ratio, Formula) fails Fault {
 
   var parser = Parser { tokens: copy unsigned[1..], text_size: text.size }
   (if is_negative { number.negated() } else { number }, parser.formula())
+}
+
+fn tokens_of(text: [u8]) -> List<Token> fails Fault {
+  claim if succeeds {
+    every token in result { token.span.is_within(text.size) }
+  }
+
+  claim if fails fault { fault.span.is_within(text.size) }
+
+  all = tokens.split(text)
+  if numerals.first_doubt(text, all) is some(fault) { fail fault }
+  all
 }
 
 fn Parser.formula(edit self) -> Formula fails Fault {

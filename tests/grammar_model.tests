@@ -91,8 +91,16 @@ fn objection(pieces: [Piece], at: Int) -> Reason? {
   }
 }
 
+// As in "2(2)" or "2 (2/2)".
+fn is_bracketed_number(pieces: [Piece], at: Int) -> Bool {
+  pieces.get(at - 1) is some(:number)
+    and pieces[at].opens()
+    and pieces[at + 1..] is [:number, :close, ..] | [:number, :over, :number, :close, ..]
+}
+
 fn first_objection(pieces: [Piece]) -> Verdict? {
   for at in 0..pieces.size {
+    if is_bracketed_number(pieces, at) { return :refused(:ambiguous, span_of(pieces, at)) }
     if objection(pieces, at) is some(reason) { return :refused(reason, span_of(pieces, at)) }
   }
 

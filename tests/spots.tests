@@ -31,6 +31,10 @@ table Mistake    | lead: Str       | spot: Str     | trail: Str | reason: Reason
   fraction       | "(Hz^1"         | "/"           | "2)"       | :ambiguous
   two_powers     | "m²"            | "^ 3"         | ""         | :ambiguous
   two_numbers    | "(1 "           | "500"         | " mL)"     | :ambiguous
+  starred_ten    | "(10"           | "*"           | "9/L)"     | :ambiguous
+  ten_exponent   | "("             | "10E9"        | "/L)"      | :ambiguous
+  raised_point   | "(1"            | "·"           | "73 m²)"   | :ambiguous
+  uncertainty    | "(28.09"        | "("           | "3) g)"    | :ambiguous
   comma          | "(1"            | ","           | "5 m)"     | :bad_syntax
   stray_sign     | "m"             | "√"           | "s"        | :bad_syntax
   bare_minus     | "s"             | "−"           | "1"        | :bad_syntax

@@ -1,0 +1,65 @@
+// Familiar ways to write one number, which the grammar would read as a different one.
+
+import ./problem { Fault }
+import ./tokens { Token }
+
+// Says what's doubtful about the first such number in `text`, which was split into `tokens`.
+pub fn first_doubt(text: [u8], tokens: [Token]) -> Fault? {
+  proved require every token in tokens { token.span.is_within(text.size) }
+
+  claim if result is some(fault) {
+    any token in tokens { fault.span == token.span }
+  }
+
+  for at, token in tokens {
+    if token.kind is not :number(_) { continue }
+
+    // To a blood counter 10E9 is 10^9, and to C it's ten times that.
+    written = spelling(text, token)
+    if written is ['1', '0', 'e' | 'E', ..] { return Fault(:ambiguous, token.span, ten_advice) }
+
+    [sign, next, ..] = tokens[at + 1..] else continue
+    if next.kind is not :number(_) { continue }
+
+    rest = tokens[at + 3..]
+    if sign.kind is :open and closes_number(rest) {
+      return Fault(:ambiguous, sign.span, bracket_advice)
+    }
+
+    // A space makes "10 * 9" a plain product, and so does the power in "2·10³".
+    is_tight = token.span.end == sign.span.start and sign.span.end == next.span.start
+    if not is_tight or rest.first()?.kind is some(:power(_)) { continue }
+
+    joint = spelling(text, sign)
+    if written == "10" and joint == "*" { return Fault(:ambiguous, sign.span, ten_advice) }
+    if written.all(byte => byte.is_digit()) and (joint == "·" or joint == "⋅") {
+      return Fault(:ambiguous, sign.span, point_advice)
+    }
+  }
+
+  none
+}
+
+fn spelling(text: [u8], token: Token) -> [u8] {
+  proved require token.span.is_within(text.size)
+
+  text[token.span.start..token.span.end]
+}
+
+// Whether what follows a "(" and a number leaves only that, as in "(3)", or a fraction, as in
+// "(1/2)".
+fn closes_number(rest: [Token]) -> Bool {
+  match rest {
+    [Token { kind: :close, .. }, ..] => true
+    [Token { kind: :over, .. }, Token { kind: :number(_), .. }, Token { kind: :close, .. }, ..] =>
+      true
+    else => false
+  }
+}
+
+const ten_advice = "this could be a power of ten or a multiple; write 10^9, 10.0e9 or 10 * 9"
+
+const point_advice = "this could be a decimal point or a product; write 2.5 or 2 * 5"
+
+const bracket_advice =
+  "this could be an uncertainty, a power or a mixed fraction; to multiply, put * before it"
