@@ -110,11 +110,21 @@ static void *read_huge_texts(void *lab) {
   return NULL;
 }
 
-static void a_megabyte_of_text_is_read_on_a_small_stack(labunits_Registry *lab) {
+static void *read_deepest_text(void *lab) {
+  const char *text = "((((((((((((((((((((((((((((((((km))))))))))))))))))))))))))))))))";
+  labunits_Converter converter = accepted(lab, text, "m");
+  CHECK(labunits_Converter_convert(&converter, 2) == 2000);
+  labunits_drop_Converter(&converter);
+  return NULL;
+}
+
+// Runs `job` with the stack that the header asks for, and a little more for the thread itself.
+static void on_a_small_stack(void *job(void *), labunits_Registry *lab) {
   pthread_attr_t small;
   pthread_t thread;
-  CHECK(pthread_attr_init(&small) == 0 && pthread_attr_setstacksize(&small, 256 << 10) == 0);
-  CHECK(pthread_create(&thread, &small, read_huge_texts, lab) == 0);
+  CHECK(pthread_attr_init(&small) == 0);
+  CHECK(pthread_attr_setstacksize(&small, labunits_stet_stack + (8 << 10)) == 0);
+  CHECK(pthread_create(&thread, &small, job, lab) == 0);
   CHECK(pthread_join(thread, NULL) == 0 && pthread_attr_destroy(&small) == 0);
 }
 
@@ -182,7 +192,8 @@ int main(void) {
   a_problem_points_at_the_spot(&lab);
   latin_1_is_a_problem_and_not_a_crash(&lab);
   threads_can_share_a_registry(&lab);
-  a_megabyte_of_text_is_read_on_a_small_stack(&lab);
+  on_a_small_stack(read_deepest_text, &lab);
+  on_a_small_stack(read_huge_texts, &lab);
   a_large_batch_is_converted_to_its_end(&lab);
   a_lab_can_have_many_units(&lab);
   a_refused_scale_blames_its_argument_and_leaves_the_name_free(&lab);
