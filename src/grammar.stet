@@ -75,6 +75,9 @@ fn tokens_of(text: [u8]) -> List<Token> fails Fault {
 }
 
 fn Parser.formula(edit self) -> Formula fails Fault {
+  // That includes running out of stack, of which the calling thread may have very little.
+  claim never panics
+
   terms = @product(0)
   if @peek() is some(extra) {
     fail Fault(:bad_syntax, extra.span, "this ) has no ( before it")

@@ -118,6 +118,27 @@ static void *read_deepest_text(void *lab) {
   return NULL;
 }
 
+static void define_scale(labunits_Registry *lab, const char *name, const char *step, const char *zero) {
+  labunits_NothingOrProblem defined =
+      labunits_Registry_define_scale(lab, bytes(name), bytes(step), bytes(zero));
+  CHECK(defined.kind == labunits_NothingOrProblem_ok);
+}
+
+// Arithmetic on long numbers recurses, so these are near the limit on sizes, and don't cancel.
+static void *work_with_longest_numbers(void *lab) {
+  char *text = repeated("7", 1233, "");
+  labunits_NothingOrProblem defined =
+      labunits_Registry_define(lab, bytes("sevens"), bytes(text), labunits_Prefixes_with_prefixes);
+  CHECK(defined.kind == labunits_NothingOrProblem_ok);
+  free(text);
+
+  define_scale(lab, "near", "m*sevens/(3^2584)", "1 m*(13^1106)/(17^1001)");
+  define_scale(lab, "far", "m*(5^1764)/(11^1183)", "1 m*(19^964)/(23^905)");
+  labunits_Converter converter = accepted(lab, "near", "far");
+  labunits_drop_Converter(&converter);
+  return NULL;
+}
+
 // Runs `job` with the stack that the header asks for, and a little more for the thread itself.
 static void on_a_small_stack(void *job(void *), labunits_Registry *lab) {
   pthread_attr_t small;
@@ -193,6 +214,7 @@ int main(void) {
   latin_1_is_a_problem_and_not_a_crash(&lab);
   threads_can_share_a_registry(&lab);
   on_a_small_stack(read_deepest_text, &lab);
+  on_a_small_stack(work_with_longest_numbers, &lab);
   on_a_small_stack(read_huge_texts, &lab);
   a_large_batch_is_converted_to_its_end(&lab);
   a_lab_can_have_many_units(&lab);
