@@ -39,7 +39,8 @@ int main(void) {
 
 A problem has a `reason`, the `input` that's at fault, a `span` of bytes in it, a `message`, and an
 `excerpt` with carets under the spot. Texts are UTF-8. A converter may outlive its registry. Threads
-can share both, but nothing else may use a registry during a definition.
+can share both, but nothing else may use a registry during a definition. Leave a call the header's
+`labunits_stet_stack` bytes of stack, which is 76 KB.
 
 A lab adds its own units to a registry, as hosts/c/acquire.c does:
 
@@ -91,7 +92,8 @@ The proofs about meaning start from the names, numbers and powers that a text wa
   zero. No known name changes its meaning, and a refused definition changes nothing.
 - **Errors.** A text that can't be read is blamed on its own argument, at a spot inside it.
 - **Safety.** Every call that reads text comes to an end. It can't abort, except at the three checks
-  below, or by running out of memory or stack.
+  below, or by running out of memory or stack. Parentheses need no more stack however deep they go.
+  That long numbers fit in the header's stack is only tested.
 
 The proofs assume the claims of the libraries that come with Stet, and don't cover the generated C.
 
@@ -111,8 +113,8 @@ registry. They are proved, and the same header lists them as proved under each `
 - When a single unit is refused as out of range, for its size, its powers or its nesting.
 - That the factor and the offset are rounded to the nearest double, and the multiplication and the
   addition that then convert a reading.
-- The C interface, with several threads, a megabyte of text on a 256 KB stack, and ten million
-  readings.
+- The C interface, with several threads, ten million readings, and a megabyte of text on a small
+  stack.
 
 ## What's checked at run time
 

@@ -18,11 +18,30 @@ pub data Term { atom: Atom, power: i32, span: Span }
 // "°C" and "(°C)" stand alone. Anything more is a compound, even "°C^1" or "2 °C".
 pub type Formula = alone(Term) | compound(List<Term>)
 
-// The parser recurses on the calling thread's stack, so typed text mustn't set its depth.
+// Each level goes over the terms inside it again, so with no limit a long text could take minutes.
 pub const max_nesting = 32
 
 type Parser { tokens: List<Token>, text_size: Size, at: Size = 0 }
   claim every token in @tokens { token.span.is_within(@text_size) }
+
+// How a factor joins those before it. One that's counted comes straight after a number, as the mL
+// in "100 mL" does.
+type Join = times | counted | over(Span)
+
+// A product as far as it's been read, and how its latest factor joins it.
+type Product { terms: List<Term> = [], has_name: Bool = false, join: Join = :times }
+
+// A "(" that's still open, and the product that it interrupted.
+type Group { open: Span, around: Product }
+
+spec fn Product.is_within(self, text_size: Size) -> Bool {
+  all_within(@terms, text_size)
+    and if @join is :over(sign) { sign.is_within(text_size) } else { true }
+}
+
+spec fn Group.is_within(self, text_size: Size) -> Bool {
+  @open.is_within(text_size) and @around.is_within(text_size)
+}
 
 spec fn all_within(terms: [Term], text_size: Size) -> Bool {
   every term in terms { term.span.is_within(text_size) }
@@ -78,60 +97,125 @@ fn Parser.formula(edit self) -> Formula fails Fault {
   // That includes running out of stack, of which the calling thread may have very little.
   claim never panics
 
-  terms = @product(0)
-  if @peek() is some(extra) {
-    fail Fault(:bad_syntax, extra.span, "this ) has no ( before it")
-  }
-
+  terms = @terms()
   parts = @tokens.count(token => token.kind is not (:open | :close))
   if parts == 1 and terms is [only] { :alone(only) } else { :compound(terms) }
 }
 
 fn Parser.peek(self) -> Token? { @tokens.get(@at) }
 
-// Stops at a ")" or at the end of the text.
-fn Parser.product(edit self, depth: Size) -> List<Term> fails Fault {
-  claim @tokens.size == old @tokens.size and @at >= old @at
+// Each pass begins where a factor should. It keeps its own list of open parentheses, so that typed
+// text doesn't decide how much stack it needs.
+fn Parser.terms(edit self) -> List<Term> fails Fault {
   claim @text_size == old @text_size
   claim if succeeds { all_within(result, @text_size) }
   claim if fails fault { fault.span.is_within(@text_size) }
 
-  var terms = if @peek()?.kind is some(:over) { List<Term>() } else { @factor(depth) }
-  var has_divided = false, has_name = terms.any(is_name)
-  while @peek() is some(token) and token.kind is not :close {
+  var product = Product {}, groups = List<Group>()
+  loop {
     decreases @tokens.size - @at
+    invariant product.is_within(@text_size)
+    invariant every group in groups { group.is_within(@text_size) }
 
-    if @refusal_of_join(token, has_divided) is some(fault) { fail fault }
+    token = @peek() else fail Fault(
+      :bad_syntax,
+      Span { start: @text_size, end: @text_size },
+      "a unit is missing here",
+    )
 
-    is_counted = token.kind is :name(_) | :open and @is_after_number()
-    if token.kind is :times | :over { @at += 1 }
-    has_divided = token.kind is :over
-    factor = @factor(depth)
+    @at += 1
+    atom: Atom = match token.kind {
+      :name(name) => :name(name)
+      :number(number) => :number(number)
+      :over if product.terms.is_empty() and product.join is :times => {
+        product.join = :over(token.span)
+        continue
+      }
+      :open => {
+        if groups.size >= max_nesting {
+          fail Fault(:out_of_range, token.span, "parentheses can't go more than {max_nesting} deep")
+        }
+
+        groups.push(Group { open: token.span, around: replace(edit product, Product {}) })
+        continue
+      }
+      else => fail Fault(:bad_syntax, token.span, "a unit should come here")
+    }
+
+    @finish_factor(edit product, [Term { atom, power: 1, span: token.span }])
+    @close_groups(edit product, edit groups)
+
+    next = @peek() else break
+    product.join = @read_join(next, product.join is :over(_))
+  }
+
+  if groups.last() is some(group) {
+    fail Fault(:bad_syntax, group.open, "this ( is never closed")
+  }
+
+  product.terms
+}
+
+// Reads the power after a factor, if there is one, and puts the factor in its product.
+fn Parser.finish_factor(edit self, edit product: Product, take factor: List<Term>) fails Fault {
+  proved require product.is_within(@text_size), all_within(factor, @text_size)
+
+  claim @tokens.size == old @tokens.size and @at >= old @at and @text_size == old @text_size
+  claim if succeeds { product.is_within(@text_size) }
+  claim if fails fault { fault.span.is_within(@text_size) }
+
+  if @peek() is some(Token { kind: :power(power), span }) {
+    @at += 1
+    factor = raised(factor, power, span)
 
     // "mg·100 mL⁻¹" is how many people write mg/(100 mL). In "10⁻⁶ K⁻¹" no name comes before the
     // number, so it's only a multiplier.
-    if has_name and is_counted and @negative_power_behind() is some(span) {
+    if power < 0 and product.join is :counted and product.has_name {
       fail Fault(:ambiguous, span, count_advice)
     }
-
-    has_name = has_name or factor.any(is_name)
-    terms.append(if has_divided { raised(factor, -1, token.span) } else { factor })
   }
 
-  terms
+  if product.join is :over(sign) { factor = raised(factor, -1, sign) }
+  product.has_name = product.has_name or factor.any(term => term.atom is :name(_))
+  product.terms.append(factor)
 }
 
-fn is_name(term: Term) -> Bool { term.atom is :name(_) }
+// Each ")" makes the product so far a factor of the one around it.
+fn Parser.close_groups(edit self, edit product: Product, edit groups: List<Group>) fails Fault {
+  proved require product.is_within(@text_size)
+  proved require every group in groups { group.is_within(@text_size) }
+
+  claim @tokens.size == old @tokens.size and @at >= old @at and @text_size == old @text_size
+  claim if succeeds { product.is_within(@text_size) }
+  claim every group in groups { group.is_within(@text_size) }
+  claim if fails fault { fault.span.is_within(@text_size) }
+
+  while @peek() is some(Token { kind: :close, span }) {
+    decreases groups.size
+    invariant product.is_within(@text_size)
+
+    group = groups.pop() else fail Fault(:bad_syntax, span, "this ) has no ( before it")
+    @at += 1
+    inside = replace(edit product, group.around)
+    @finish_factor(edit product, inside.terms)
+  }
+}
+
+// Reads the sign between two factors, if there is one. `token` is the next one.
+fn Parser.read_join(edit self, token: Token, has_divided: Bool) -> Join fails Fault {
+  if @refusal_of_join(token, has_divided) is some(fault) { fail fault }
+  if token.kind is :name(_) | :open {
+    return if @is_after_number() { :counted } else { :times }
+  }
+
+  @at += 1
+  if token.kind is :over { :over(token.span) } else { :times }
+}
 
 // Whether the factor that was just read is a number, with or without a power.
 fn Parser.is_after_number(self) -> Bool {
   back = if @tokens.get(@at - 1)?.kind is some(:power(_)) { 2 } else { 1 }
   @tokens.get(@at - back)?.kind is some(:number(_))
-}
-
-fn Parser.negative_power_behind(self) -> Span? {
-  last = try @tokens.get(@at - 1)
-  if last.kind is :power(power) and power < 0 { last.span } else { none }
 }
 
 // Says why `token`, which is the next one, can't add another factor to a product.
@@ -168,44 +252,6 @@ const division_advice =
 
 const count_advice =
   "this power could take the number before its unit too; write mg/(100 mL) or 100*mg/mL"
-
-fn Parser.factor(edit self, depth: Size) -> List<Term> fails Fault {
-  claim @tokens.size == old @tokens.size and @at >= old @at + Int(succeeds)
-  claim @text_size == old @text_size
-  claim if succeeds { all_within(result, @text_size) }
-  claim if fails fault { fault.span.is_within(@text_size) }
-
-  token = @peek() else fail Fault(
-    :bad_syntax,
-    Span { start: @text_size, end: @text_size },
-    "a unit is missing here",
-  )
-
-  @at += 1
-  terms: List<Term> = match token.kind {
-    :name(name) => [Term { atom: :name(name), power: 1, span: token.span }]
-    :number(number) => [Term { atom: :number(number), power: 1, span: token.span }]
-    :open => @group(token.span, depth)
-    else => fail Fault(:bad_syntax, token.span, "a unit should come here")
-  }
-
-  Token { kind: :power(power), span } = @peek() else return terms
-  @at += 1
-  raised(terms, power, span)
-}
-
-// Reads what follows the "(" at `open`, up to and including its ")".
-fn Parser.group(edit self, open: Span, depth: Size) -> List<Term> fails Fault {
-  if depth >= max_nesting {
-    fail Fault(:out_of_range, open, "parentheses can't go more than {max_nesting} deep")
-  }
-
-  terms = @product(depth + 1)
-  if @peek() is none { fail Fault(:bad_syntax, open, "this ( is never closed") }
-
-  @at += 1
-  terms
-}
 
 fn raised(take terms: List<Term>, power: i32, span: Span) -> List<Term> fails Fault {
   for edit term in terms {
