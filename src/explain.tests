@@ -29,6 +29,16 @@ test "C and F get a reminder about degrees" {
     .ends_with("; for a temperature, write degC or degF")
 }
 
+test "they get it beside any sign, number or power, and longer names don't" {
+  before = each("", "kg*", "kg·", "kg⋅", "kg×", "kg ", "kg\u{a0}", "kg/", "2")
+  after = each("", "^-1", "⁻¹", "/s")
+  name = each("C", "F", "mC", "°C", "degF", "cmH2O")
+  text = "({before}{name}{after})"
+  for reason in [why(text, "cd"), why("cd", text)] {
+    expect reason.ends_with("; for a temperature, write degC or degF") == (name is "C" | "F")
+  }
+}
+
 test "a level and a difference are told apart" {
   expect why("°C", "ΔK") == "°C is a level, but ΔK is a difference; {difference_advice}"
   expect why("0.1 °C", "K") == "0.1 °C is a difference, but K is a level; {difference_advice}"
