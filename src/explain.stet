@@ -4,6 +4,7 @@ import ./converter { Mismatch }
 import ./dimension { Dimension }
 import ./problem { Fault, Span, printable }
 import ./starter { starter }
+import ./tokens
 import ./unit { Unit }
 
 // A unit, and the text that it was read from.
@@ -107,11 +108,13 @@ fn missing_link(source: Dimension, target: Dimension) -> Text {
   ""
 }
 
-const separators = ascii_set(" */()")
-
 // Someone who types C/min or "deg F" seldom means coulombs or farads.
 fn letter_hint(source: Typed, target: Typed) -> Text {
-  both = "{source.shown()} {target.shown()}"
-  has_letter = both.split_in(separators).any(word => word is "C" | "F")
+  has_letter = has_bare_letter(source.text) or has_bare_letter(target.text)
   if has_letter { "; for a temperature, write degC or degF" } else { "" }
+}
+
+fn has_bare_letter(text: [u8]) -> Bool {
+  all = tokens.split(text) catch _ { return false }
+  all.any(token => token.kind is :name("C" | "F"))
 }
