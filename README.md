@@ -75,9 +75,9 @@ Case matters. Text with two readings is refused, such as `J/kg*K`, `mg/100 mL`, 
 
 The proofs about meaning start from the names, numbers and powers that a text was parsed into.
 
-- **Units.** A name by itself means what it was defined as. A compound has only known names, and
-  measures what its terms do together, with exactly the product of their sizes. It never has an
-  offset, and one scale in it makes it a difference.
+- **Units.** A name by itself means what it was defined as, and a number is just that number. A
+  compound has only known names, and measures what its terms do together, with exactly the product
+  of their sizes. It never has an offset, and one scale in it makes it a difference.
 - **Mismatches.** Two units get no converter if they measure different things, or if one is a level
   and the other a difference, and the reason says which. No chain of converters leads from being at
   a temperature to a change in one, whatever a lab defines.

@@ -147,6 +147,10 @@ fn prefixed_forms(name: Str, unit: Unit) -> List<(Text, Unit)> {
 pub fn Names.read(self, text: [u8]) -> Unit fails Fault {
   claim if fails fault { fault.span.is_within(text.size) }
 
+  // A text means what its formula does, so the claims on `evaluate` reach the exported calls.
+  claim succeeds == (grammar.parse(text) returns formula and @evaluate(formula) succeeds)
+  claim if succeeds { identical(result, @evaluate(grammar.parse(text))) }
+
   @evaluate(grammar.parse(text))
 }
 
@@ -199,6 +203,13 @@ fn Names.evaluate(self, formula: Formula) -> Unit fails Fault {
     } else {
       fails
     }
+  }
+
+  // A number by itself is just that, as in the definition of %.
+  claim if succeeds and formula is :alone(Term { atom: :number(number), .. }) {
+    result.size == number
+      and result.role is :amount
+      and every base: Base { result.dimension.power_of(base) == 0 }
   }
 
   match formula {
