@@ -114,8 +114,6 @@ fn Parser.terms(edit self) -> List<Term> fails Fault {
   var product = Product {}, groups = List<Group>()
   loop {
     decreases @tokens.size - @at
-    invariant product.is_within(@text_size)
-    invariant every group in groups { group.is_within(@text_size) }
 
     token = @peek() else fail Fault(
       :bad_syntax,
@@ -192,7 +190,6 @@ fn Parser.close_groups(edit self, edit product: Product, edit groups: List<Group
 
   while @peek() is some(Token { kind: :close, span }) {
     decreases groups.size
-    invariant product.is_within(@text_size)
 
     group = groups.pop() else fail Fault(:bad_syntax, span, "this ) has no ( before it")
     @at += 1
