@@ -2,9 +2,20 @@
 
 ## Open questions
 - **"Accepted only as a difference."** Does `°C/min` have to be spelled `Δ°C/min`? Here it doesn't:
-  inside a compound unit, `°C` always means a difference, since that's its only meaning there.
+  inside a compound unit, `°C` always means a difference.
+- **Should a number times a scale be refused?** Here it's a compound, and so a difference, though
+  instruments often report a level in tenths. 250 in `0.1 °C` converts to 450 in `0.1 °F`, where
+  25 °C is 77 °F, and 300 in `0.1 psig` to 207 `kPa`, where 30 `psig` is 308. Neither gives a
+  warning. The alternative is to refuse both until they're written `0.1 Δ°C`, or defined as a scale.
 - **Is a bare `K` a temperature or a change in one?** People use it for both. Here it's always a
   temperature, and a change is `ΔK`. Otherwise `°C` to `K` to `Δ°C` would turn one into the other.
+  But a rise of 10 that's typed as `K` converts to -263.15 `°C`.
+- **Do a mass fraction and a volume fraction measure different things?** Here they don't: `g/kg`
+  converts to `mL/L` one for one, which is wrong unless the densities agree. Torque and energy are
+  alike too. The alternative is to refuse ratios whose cancelled units differ.
+- **Should a space before parentheses multiply?** Here it does, so a remark is taken for a factor:
+  `ppm (mg/kg)` is a millionth of `ppm`, and `mg (100 mL^-1)` is 100 `mg/mL`. The alternative is to
+  ask for a `*` there, which would refuse `mg (100 mL)^-1` too.
 
 ## Rules that must always hold
 1. **Different things never convert.** If two units measure different things, I get an explanation
@@ -37,7 +48,8 @@
   is taken, as `ft` is for `t`, or would begin with `delta_`. A lab's scale takes none, though a
   second name for a scale may.
 - A name can't begin with `e` or `E` and a digit. With a unit `E2`, `5E2` would have two readings.
-- A lab may define an ambiguous name such as `gal`, but a prefix never does that for it.
+- A lab may define an ambiguous name such as `gal`, but a prefix never does that for it. So a lab's
+  `cal` with prefixes leaves `kcal` to be defined separately.
 - If several arguments are wrong, the first is blamed. A taken name is only reported once the rest of
   its definition is right.
 - A mismatch is the fault of neither text, so its spot is the whole of the wanted unit.

@@ -88,8 +88,9 @@ The proofs about meaning start from the names, numbers and powers that a text wa
 - **Batches.** Each reading is converted once, just as it would be by itself.
 - **Definitions.** If its texts are accepted, a definition is refused only when one of its spellings
   is taken. Otherwise the name gets that unit, base or scale, its prefixed forms exist just if they
-  were asked for, and no other name is added. A scale has the step's size, and reads 0 at the given
-  zero. No known name changes its meaning, and a refused definition changes nothing.
+  were asked for (except an ambiguous one, such as `kcal`), and no other name is added. A scale has
+  the step's size, and reads 0 at the given zero. No known name changes its meaning, and a refused
+  definition changes nothing.
 - **Errors.** A text that can't be read is blamed on its own argument, at a spot inside it.
 - **Safety.** Every call that reads text comes to an end. It can't abort, except at the three checks
   below, or by running out of memory or stack. Parentheses need no more stack however deep they go.
@@ -104,7 +105,8 @@ registry. They are proved, and the same header lists them as proved under each `
 ## What's only tested
 
 - Parsing, and so that text with two readings is refused. It's compared with a plain grammar on every
-  text of up to seven pieces, and each way to write a sign, a number or a power is tried.
+  text of up to seven pieces, and each way to write a sign, a number or a power is tried. Known
+  units and numbers are also written in other people's notations, and have to be refused or read right.
 - That an error's spot is the troublesome one, by planting mistakes in each argument. The words of
   errors, which names are ambiguous, and which names a lab may choose.
 - The starter's names and units, against published factors, and the factor of each prefix.
