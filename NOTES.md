@@ -1,18 +1,13 @@
 # Notes
 
 ## Open questions
-- **"Accepted only as a difference."** Does `°C/min` have to be spelled `Δ°C/min`? Here it doesn't:
-  inside a compound unit, `°C` always means a difference.
 - **Should a number times a scale be refused?** Here it's a compound, and so a difference, though
   instruments often report a level in tenths. 250 in `0.1 °C` converts to 450 in `0.1 °F`, where
   25 °C is 77 °F, and 300 in `0.1 psig` to 207 `kPa`, where 30 `psig` is 308. Neither gives a
   warning. The alternative is to refuse both until they're written `0.1 Δ°C`, or defined as a scale.
-- **Is a bare `K` a temperature or a change in one?** People use it for both. Here it's always a
-  temperature, and a change is `ΔK`. Otherwise `°C` to `K` to `Δ°C` would turn one into the other.
-  But a rise of 10 that's typed as `K` converts to -263.15 `°C`.
 - **Do a mass fraction and a volume fraction measure different things?** Here they don't: `g/kg`
-  converts to `mL/L` one for one, which is wrong unless the densities agree. Torque and energy are
-  alike too. The alternative is to refuse ratios whose cancelled units differ.
+  converts to `mL/L` one for one, which is wrong unless the densities agree. The alternative is to
+  refuse ratios whose cancelled units differ.
 - **Should a space before parentheses multiply?** Here it does, so a remark is taken for a factor:
   `ppm (mg/kg)` is a millionth of `ppm`, and `mg (100 mL^-1)` is 100 `mg/mL`. The alternative is to
   ask for a `*` there, which would refuse `mg (100 mL)^-1` too.
@@ -34,6 +29,9 @@
 - Units measure the same thing if their powers of the base quantities agree. So `N*m` converts to `J`,
   and `g/kg` to `%` or `mL/L`.
 - Angle is a base quantity. So `rpm` converts to `rad/s` and `rev/s`, but not to `Hz`.
+- `°C/min` needs no Δ: a scale in a compound unit is a difference.
+- A bare `K` is always a level, and a change is `ΔK`. So a rise of 10 that's typed as `K` converts to
+  -263.15 `°C`.
 - A number makes a unit a compound, so `0.1 °C` is a difference. An instrument that reports a
   temperature in tenths of a degree needs a scale of its own, with that step and the zero `0 °C`.
 - A number before a unit with a negative power is refused only if a name comes before it, inside the

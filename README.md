@@ -71,6 +71,10 @@ Case matters. Text with two readings is refused, such as `J/kg*K`, `mg/100 mL`, 
   in ft yd mi cc gal_us gal_uk floz_us floz_uk mcg lb oz_av g0 kgf lbf atm psi mmHg inHg cmH2O inH2O
   cP cSt
 
+## What it can't catch
+
+- Torque and energy aren't told apart, so `N*m` converts to `J`.
+
 ## What's proved
 
 The proofs about meaning start from the names, numbers and powers that a text was parsed into.
