@@ -195,6 +195,35 @@ test "a level never converts to or from a difference" {
   expect refusal(difference, level) == "level_and_difference in to at {level}"
 }
 
+test "a number times a scale could be a level or a difference" {
+  expect refusal("0.1 °C", "0.1 °F") == "ambiguous in from at °C"
+  expect refusal("Δ°F", "°C/10") == "ambiguous in to at °C"
+  expect refusal("0.1 K", "ΔK") == "ambiguous in from at K"
+  expect Registry.new().converter("10 mK", "K") fails problem
+    and problem.message.ends_with("; write ΔmK for a difference, or define a scale for a level")
+}
+
+test "it's a difference with a mark, another name or another power" {
+  expect convert(250.0, "0.1 Δ°C", "Δ°F") == 45.0
+  expect convert(600.0, "0.1 °C/min", "K/s") == 1.0
+  expect convert(9.0, "10⁻⁶ K⁻¹", "ppm/°F") == 5.0
+  expect convert(1.0, each("°C/%", "100 K^2/K"), "ΔK") == 100.0
+}
+
+test "it can be a scale's step, but not a unit's definition" {
+  var lab = Registry.new()
+  lab.define_scale("barg", "bar", "1 atm")
+  expect lab.define("mbarg", "0.001 barg", :without_prefixes) fails Problem {
+    reason: :ambiguous,
+    input: :definition,
+    span: Span { start: 6, end: 10 },
+    ..,
+  }
+
+  lab.define_scale("mbarg", "0.001 barg", "1 atm")
+  expect lab.converter("mbarg", "bar").convert(10.0) == 1.02325
+}
+
 test "a difference mark needs a unit" {
   text = each("Δ", "ΔΔK", "delta_", "mΔK")
   expect refusal(text, "ΔK") == "unknown_unit in from at {text}"
