@@ -144,8 +144,28 @@ fn prefixed_forms(name: Str, unit: Unit) -> List<(Text, Unit)> {
   entries
 }
 
+// Whether that term has the power 1, and there are others, all of which are numbers.
+spec fn is_multiplied_by_numbers(terms: [Term], at: Int) -> Bool {
+  terms.size > 1 and every i, term in terms {
+    if i == at { term.power == 1 } else { term.atom is :number(_) }
+  }
+}
+
+spec fn Names.named_by(self, term: Term) -> Unit? {
+  if term.atom is :name(name) { @find(name) } else { none }
+}
+
 pub fn Names.read(self, text: [u8]) -> Unit fails Fault {
   claim if fails fault { fault.span.is_within(text.size) }
+
+  // Numbers never change what a name's readings stand for, so they can't make a level a difference.
+  claim if succeeds and grammar.parse(text) is :compound(terms) {
+    every at, term in terms {
+      if is_multiplied_by_numbers(terms, at) and @named_by(term) is some(unit) {
+        identical(result.role, unit.role)
+      }
+    }
+  }
 
   // A text means what its formula does, so the claims on `evaluate` reach the exported calls.
   claim succeeds == (grammar.parse(text) returns formula and @evaluate(formula) succeeds)

@@ -147,3 +147,35 @@ test "a product of numbers that has one reading is accepted" {
     expect is_read_as(lab, text, meant)
   }
 }
+
+test "a level in tenths is never taken for a difference, and a marked one always is" {
+  var lab = Registry.new()
+  lab.define_scale("psig", "psi", "1 atm")
+  lab.define("celsius", "°C", :with_prefixes)
+  name = each("°C", "degF", "K", "mK", "psig", "celsius", "kcelsius")
+  lab.define_scale("tenths", "0.1 Δ{name}", "0 {name}")
+
+  for (before, after) in [
+    ("0.1 ", ""),
+    (".1", ""),
+    ("10⁻¹·", ""),
+    ("(1/10) ", ""),
+    ("0.1*(", ")"),
+    ("", "/10"),
+    ("", "*0.1"),
+    ("2 ", "/20"),
+    ("0.1 ", "^1"),
+    ("(10/", ")^-1"),
+    ("/(10 ", "⁻¹)"),
+  ] {
+    text = "{before}{name}{after}"
+    expect is_never_misread(lab, text, "tenths")
+    expect is_read_as(lab, "{before}Δ{name}{after}", "Δtenths")
+
+    var later = copy lab
+    later.define_scale("stepped", text, "0 {name}")
+    expect is_read_as(later, "stepped", "tenths")
+    later.define("named", text, :without_prefixes) catch _ { continue }
+    expect is_read_as(later, "named", "tenths")
+  }
+}
