@@ -1,10 +1,6 @@
 # Notes
 
 ## Open questions
-- **Should a number times a scale be refused?** Here it's a compound, and so a difference, though
-  instruments often report a level in tenths. 250 in `0.1 °C` converts to 450 in `0.1 °F`, where
-  25 °C is 77 °F, and 300 in `0.1 psig` to 207 `kPa`, where 30 `psig` is 308. Neither gives a
-  warning. The alternative is to refuse both until they're written `0.1 Δ°C`, or defined as a scale.
 - **Do a mass fraction and a volume fraction measure different things?** Here they don't: `g/kg`
   converts to `mL/L` one for one, which is wrong unless the densities agree. The alternative is to
   refuse ratios whose cancelled units differ.
@@ -16,7 +12,9 @@
 1. **Different things never convert.** If two units measure different things, I get an explanation
    and no converter. If they measure the same thing, I'm not told that they don't.
 2. **Warming by ten degrees is never being at ten degrees.** A level on a scale never converts to
-   or from a difference, and a scale's offset never gets into a compound unit.
+   or from a difference, and a scale's offset never gets into a compound unit. A number times a
+   scale, such as `0.1 °C`, is never taken for a difference unless I write Δ, or give it as a scale's
+   step.
 3. **My readings come out right.** Each one in a batch is converted once, with only a double's
    rounding.
 4. **Nothing is guessed.** Text that's unknown, or could be read in two ways, is refused, and the
@@ -32,8 +30,10 @@
 - `°C/min` needs no Δ: a scale in a compound unit is a difference.
 - A bare `K` is always a level, and a change is `ΔK`. So a rise of 10 that's typed as `K` converts to
   -263.15 `°C`.
-- A number makes a unit a compound, so `0.1 °C` is a difference. An instrument that reports a
-  temperature in tenths of a degree needs a scale of its own, with that step and the zero `0 °C`.
+- A number times a scale is any text with one or more numbers and just one name, which is a level and
+  whose power comes to 1. It's refused as ambiguous, at that name, in a conversion or a unit's
+  definition. A name that's written twice counts twice, so `2 K^2/K` is a difference, as `°C/%` and
+  `°C^1` are. A scale's zero such as `20 °C/10` is refused for not being a level.
 - A number before a unit with a negative power is refused only if a name comes before it, inside the
   same parentheses, and no sign follows it. So `10⁻⁶ K⁻¹`, `mg*100*mL^-1` and `mg*(100 mL^-1)` all
   multiply by their number.

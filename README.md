@@ -60,9 +60,10 @@ A lab adds its own units to a registry, as hosts/c/acquire.c does:
 | Use a number | `mg/(100 mL)`, `10^3/uL` or `1.5e-3 m` |
 | Say "at ten degrees" | `°C`, `degC` or `K`, by itself |
 | Say "by ten degrees" | `Δ°C`, `delta_degC` or `ΔK`. A scale in a compound, such as `°C/min`, is a difference too |
+| Count in tenths of a degree | `0.1 Δ°C` for a difference. For a level, define a scale with the step `0.1 °C` and the zero `0 °C` |
 
 Case matters. Text with two readings is refused, such as `J/kg*K`, `mg/100 mL`, `mg·100 mL⁻¹`,
-`Hz^1/2`, `10*9/L`, `10E9/L`, `1·73`, `28.0855(3)`, `gal`, `oz`, `cal` and `pH`.
+`Hz^1/2`, `10*9/L`, `10E9/L`, `1·73`, `28.0855(3)`, `0.1 °C`, `gal`, `oz`, `cal` and `pH`.
 
 - **Prefixes:** a f p n µ (or u) m c d da h k M G T
 - **Units that take them:** g m s A K mol cd L (or l) M kat Hz rad N Pa bar Torr J cal_th cal_it eV W
@@ -82,6 +83,8 @@ The proofs about meaning start from the names, numbers and powers that a text wa
 - **Units.** A name by itself means what it was defined as, and a number is just that number. A
   compound has only known names, and measures what its terms do together, with exactly the product
   of their sizes. It never has an offset, and one scale in it makes it a difference.
+- **A number times a scale.** Numbers beside one name, whose power is 1, never make a level a
+  difference. Such text is refused in a conversion and in a unit's definition.
 - **Mismatches.** Two units get no converter if they measure different things, or if one is a level
   and the other a difference, and the reason says which. No chain of converters leads from being at
   a temperature to a change in one, whatever a lab defines.

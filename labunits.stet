@@ -140,7 +140,7 @@ export fn Registry.define_scale(edit self, name: [u8], definition: [u8], zero: [
   // Unless it's taken, the name comes to mean the scale with that step and zero, and has no
   // prefixes.
   claim if new_name(name) returns word
-      and (old @names).read(definition) returns step
+      and (old @names).read_step(definition) returns step
       and (old @names).read_scale(step, zero) returns scale {
     if (old @names).has_room_for(word, :without_prefixes) {
       succeeds and @names.has_gained(old @names, word, scale, :without_prefixes)
@@ -151,18 +151,18 @@ export fn Registry.define_scale(edit self, name: [u8], definition: [u8], zero: [
 
   // A text that's refused is blamed for its own fault.
   claim if new_name(name) fails fault { fails problem and problem.reports(fault, :name) }
-  claim if new_name(name) succeeds and (old @names).read(definition) fails fault {
+  claim if new_name(name) succeeds and (old @names).read_step(definition) fails fault {
     fails problem and problem.reports(fault, :definition)
   }
 
   claim if new_name(name) succeeds
-      and (old @names).read(definition) returns step
+      and (old @names).read_step(definition) returns step
       and (old @names).read_scale(step, zero) fails fault {
     fails problem and problem.reports(fault, :zero)
   }
 
   word = read_name(name)
-  step = @read(:definition, definition)
+  step = @names.read_step(definition) catch fault { fail fault.located(:definition, definition) }
   scale = @names.read_scale(step, zero) catch fault { fail fault.located(:zero, zero) }
   @add(name, word, scale, :without_prefixes)
 }

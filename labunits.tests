@@ -178,7 +178,7 @@ test "being at ten degrees" {
 }
 
 test "warming by ten degrees" {
-  expect convert(10.0, each("Δ°C", "∆°C", "delta_degC", "ΔK", "1 °C"), "Δ°F") == 18.0
+  expect convert(10.0, each("Δ°C", "∆°C", "delta_degC", "ΔK", "1 Δ°C", "°C^1"), "Δ°F") == 18.0
   expect convert(10.0, "Δ°C", "ΔK") == 10.0
 }
 
@@ -190,7 +190,7 @@ test "inside a compound unit, a scale is a difference" {
 
 test "a level never converts to or from a difference" {
   level = each("°C", "°F", "K", "mK", "°R", "(°C)")
-  difference = each("Δ°C", "ΔK", "delta_degF", "°C^1", "°C*s/s", "0.1 °C", "J/(J/K)")
+  difference = each("Δ°C", "ΔK", "delta_degF", "°C^1", "°C*s/s", "0.1 Δ°C", "J/(J/K)")
   expect refusal(level, difference) == "level_and_difference in to at {difference}"
   expect refusal(difference, level) == "level_and_difference in to at {level}"
 }
@@ -261,10 +261,10 @@ test "a lab can settle an ambiguous name, but not by way of a prefix" {
   expect lab.converter("ppt", "L") fails Problem { reason: :ambiguous, .. }
 }
 
-test "a second name for a scale is still a level, and a multiple of it is a difference" {
+test "a second name for a scale is still a level, and one for a change in it is a difference" {
   var lab = Registry.new()
   lab.define("celsius", "°C", :with_prefixes)
-  lab.define("notch", "10 °C", :without_prefixes)
+  lab.define("notch", "10 Δ°C", :without_prefixes)
   expect lab.converter("mcelsius", "°F").convert(10_000.0) == 50.0
   expect lab.converter("notch", "Δ°F").convert(1.0) == 18.0
   expect lab.converter("notch", "°F") fails Problem { reason: :level_and_difference, .. }
@@ -364,6 +364,7 @@ test zero_refusal {
   "20°C"      => "accepted"
   "20 psi"    => "different_things in zero at 20 psi"
   "20 Δ°C"    => "level_and_difference in zero at 20 Δ°C"
+  "20 °C/10"  => "level_and_difference in zero at 20 °C/10"
   "20 °X"     => "unknown_unit in zero at °X"
   "1 200 K"   => "ambiguous in zero at 200"
   "°C"        => "bad_syntax in zero at °C"

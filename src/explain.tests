@@ -1,8 +1,8 @@
 import ./converter { Converter }
 
 fn why(from: Str, to: Str) -> Text {
-  source = starter.read(from)
-  target = starter.read(to)
+  source = starter.read(from) catch fault { return fault.message }
+  target = starter.read(to) catch fault { return fault.message }
   _ = Converter.between(source, target) catch mismatch {
     fault = explain(mismatch, Typed { text: from, unit: source }, Typed { text: to, unit: target })
     return fault.message.trim_prefix("can't convert {from} to {to}: ")
@@ -41,7 +41,7 @@ test "they get it beside any sign, number or power, and longer names don't" {
 
 test "a level and a difference are told apart" {
   expect why("°C", "ΔK") == "°C is a level, but ΔK is a difference; {difference_advice}"
-  expect why("0.1 °C", "K") == "0.1 °C is a difference, but K is a level; {difference_advice}"
+  expect why("°C/%", "K") == "°C/% is a difference, but K is a level; {difference_advice}"
 }
 
 test "no quantity hides another" {

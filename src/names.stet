@@ -168,10 +168,53 @@ pub fn Names.read(self, text: [u8]) -> Unit fails Fault {
   }
 
   // A text means what its formula does, so the claims on `evaluate` reach the exported calls.
+  claim succeeds
+    == (grammar.parse(text) returns formula
+      and @evaluate(formula) succeeds
+      and @doubt_about_scale(formula) is none)
+  claim if succeeds { identical(result, @evaluate(grammar.parse(text))) }
+
+  formula = grammar.parse(text)
+  unit = @evaluate(formula)
+  if @doubt_about_scale(formula) is some(fault) { fail fault }
+  unit
+}
+
+// Reads the step of a scale. That can only be a difference, so "0.1 °C" has one meaning here.
+pub fn Names.read_step(self, text: [u8]) -> Unit fails Fault {
+  claim if fails fault { fault.span.is_within(text.size) }
   claim succeeds == (grammar.parse(text) returns formula and @evaluate(formula) succeeds)
   claim if succeeds { identical(result, @evaluate(grammar.parse(text))) }
 
   @evaluate(grammar.parse(text))
+}
+
+// As a compound, "0.1 °C" is a difference. But instruments often report a level in tenths.
+fn Names.doubt_about_scale(self, formula: Formula) -> Fault? {
+  claim (result is not none)
+    == (formula is :compound(terms) and any at, term in terms {
+      is_multiplied_by_numbers(terms, at) and @named_by(term)?.role is some(:level(_))
+    })
+
+  claim if result is some(fault) and formula is :compound(terms) {
+    fault.reason is :ambiguous
+      and any term in terms { term.atom is :name(_) and fault.span == term.span }
+  }
+
+  :compound(terms) = formula else return none
+  term = try only_name(terms)
+  :name(name) = term.atom else never
+  if terms.size == 1 or @find(name)?.role is not some(:level(_)) { return none }
+
+  advice = "write Δ{name} for a difference, or define a scale for a level"
+  Fault(:ambiguous, term.span, "a number times {name} could be a level or a difference; {advice}")
+}
+
+// Returns the one term that isn't a number, if there's just one and its power is 1.
+fn only_name(terms: [Term]) -> Term? {
+  first = try terms.find_where(term => term.atom is :name(_))
+  last = try terms.find_last_where(term => term.atom is :name(_))
+  if first == last and terms[first].power == 1 { terms[first] } else { none }
 }
 
 // Returns the scale that counts in steps of `step` from the reading in `zero`, such as "273.15 K".

@@ -114,7 +114,7 @@ fn define_temperatures(edit names: Names) {
   names.add("K", Unit.base(:temperature), :with_prefixes)
 
   for (spellings, step, zero) in temperature_scales {
-    scale = names.read_scale(names.read(step), zero)
+    scale = names.read_scale(names.read_step(step), zero)
     for name in spellings.words() { names.add(name, scale, :without_prefixes) }
   }
 }

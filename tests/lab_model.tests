@@ -73,6 +73,15 @@ fn Model.text_of(self, use: Use) -> Text {
   }
 }
 
+// A number times a level is refused, except in a scale's step or zero.
+fn Model.unit_for(self, use: Use, input: Input) -> Meaning fails Refusal {
+  if use.form is :tripled and @meanings[@name_in(use)].kind is :level {
+    fail Refusal { reason: :ambiguous, input }
+  }
+
+  @meaning_of(use, input)
+}
+
 fn Model.meaning_of(self, use: Use, input: Input) -> Meaning fails Refusal {
   spelling = if use.form is :milli { @text_of(use) } else { @name_in(use) }
   var meaning = @meanings.get(spelling) else fail Refusal { reason: :unknown_unit, input }
@@ -109,7 +118,7 @@ fn Model.add(edit self, name: Name, meaning: Meaning, has_prefixes: Bool) fails 
 
 fn Model.apply(edit self, step: Step) fails Refusal {
   match step {
-    :define(name, use, has_prefixes) => @add(name, @meaning_of(use, :definition), has_prefixes)
+    :define(name, use, has_prefixes) => @add(name, @unit_for(use, :definition), has_prefixes)
     :base(name, has_prefixes) => @add(name, one_of(name.name, 1.0, :ordinary), has_prefixes)
     :scale(name, step_use, reading, zero_use) => {
       unit = @meaning_of(step_use, :definition)
@@ -183,7 +192,13 @@ fn expect_same_conversions(lab: Registry, model: Model) {
   for age in 0..model.defined.size {
     for form in Form.all {
       use = Use { age: u8(age), form }
-      units.push((model.text_of(use), model.meaning_of(use, :from) catch _ { continue }))
+      text = model.text_of(use)
+      meaning = model.unit_for(use, :from) catch refusal {
+        expect lab.converter(text, text) fails problem and problem.reason == refusal.reason
+        continue
+      }
+
+      units.push((text, meaning))
     }
   }
 

@@ -175,7 +175,7 @@ test "a level in tenths is never taken for a difference, and a marked one always
     var later = copy lab
     later.define_scale("stepped", text, "0 {name}")
     expect is_read_as(later, "stepped", "tenths")
-    later.define("named", text, :without_prefixes) catch _ { continue }
-    expect is_read_as(later, "named", "tenths")
+    expect later.define("named", text, :without_prefixes) fails problem
+      and problem.reason is :ambiguous
   }
 }
