@@ -138,6 +138,22 @@ test "one number isn't read as a product of its parts" {
   expect zero_refusal("1 (1/2) K") == "ambiguous in zero at ("
 }
 
+test "a remark in parentheses isn't taken for a factor" {
+  expect refusal("ppm (mg/kg)", "ppm") == "ambiguous in from at ("
+  expect refusal("N", "kg (m/s^2)") == "ambiguous in to at ("
+
+  remarked = each("ppm (mg/kg)", "mg/kg (ppm)", "mL (at 25 °C)")
+  expect Registry.new().converter(remarked, "ppm") fails problem
+    and problem.message.ends_with("; drop a remark, or write * to multiply")
+}
+
+test "parentheses multiply with a power or a sign" {
+  expect convert(1.0, "mg (100 mL)^-1", "g/L") == 0.01
+  expect convert(1.0, "kg*(m/s^2)", "N") == 1.0
+  expect convert(1.0, "kg (m/s)^2", "J") == 1.0
+  expect convert(1.0, "J (kg K)^-1", "J/(kg*K)") == 1.0
+}
+
 test "the limits on a unit are where the notes say" {
   expect refusal("2^4095", "2^4094") == "accepted"
   expect refusal("2^-4095", "2^-4094") == "accepted"
@@ -362,6 +378,8 @@ fn zero_refusal(zero: Str) -> Text {
 
 test zero_refusal {
   "20°C"      => "accepted"
+  "20 (°C)"   => "accepted"
+  "20 K (%)"  => "ambiguous in zero at ("
   "20 psi"    => "different_things in zero at 20 psi"
   "20 Δ°C"    => "level_and_difference in zero at 20 Δ°C"
   "20 °C/10"  => "level_and_difference in zero at 20 °C/10"
