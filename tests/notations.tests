@@ -179,3 +179,18 @@ test "a level in tenths is never taken for a difference, and a marked one always
       and problem.reason is :ambiguous
   }
 }
+
+test "a remark in parentheses never changes the unit before it" {
+  lab = Registry.new()
+  unit = each("ppm", "%", "mg/kg", "m²", "mg kg^-1", "(g/L)", "1e-6", "10^3", "(kg K)⁻¹")
+  gap = each("", " ", "  ", "\t", "\u{a0}", "\u{2009}")
+  for remark in ["mg/kg", "ppm", "g", "25 °C", "1 atm", "(mL/L)", "m^3", "(m)^3", "dry"] {
+    // "1e-6(mg/kg)" is how a product is written.
+    if gap == "" and unit == "1e-6" { continue }
+
+    for (before, after) in [("", ""), ("", "/h"), ("s*(", ")^2"), ("s/(", ")")] {
+      text = "{before}{unit}{gap}({remark}){after}"
+      expect is_never_misread(lab, text, "{before}({unit}){after}")
+    }
+  }
+}
