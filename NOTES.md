@@ -4,9 +4,6 @@
 - **Do a mass fraction and a volume fraction measure different things?** Here they don't: `g/kg`
   converts to `mL/L` one for one, which is wrong unless the densities agree. The alternative is to
   refuse ratios whose cancelled units differ.
-- **Should a space before parentheses multiply?** Here it does, so a remark is taken for a factor:
-  `ppm (mg/kg)` is a millionth of `ppm`, and `mg (100 mL^-1)` is 100 `mg/mL`. The alternative is to
-  ask for a `*` there, which would refuse `mg (100 mL)^-1` too.
 
 ## Rules that must always hold
 1. **Different things never convert.** If two units measure different things, I get an explanation
@@ -37,6 +34,9 @@
 - A number before a unit with a negative power is refused only if a name comes before it, inside the
   same parentheses, and no sign follows it. So `10⁻⁶ K⁻¹`, `mg*100*mL^-1` and `mg*(100 mL^-1)` all
   multiply by their number.
+- Parentheses that follow a factor after white space are refused as ambiguous, at the `(`, unless they
+  carry a power. A number is a factor too, as in `2 (m/s)`, except the one that begins a scale's zero.
+  With no space, `2(m/s)` is a product and `bar(g)` is bad syntax.
 - Text that some people write for one number isn't read as another. That's `10` with an exponent or
   a `*` (`10e3`, `10*9`), a raised dot after a whole number (`1·73`), and a number or a fraction in
   parentheses after a number (`10(9)`, `1 (1/2)`). `10 * 9`, `10×9`, `2·10³` and `2*(3)` are products.

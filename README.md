@@ -54,7 +54,7 @@ A lab adds its own units to a registry, as hosts/c/acquire.c does:
 
 | To | Write |
 |-|-|
-| Multiply | `N*m`, `N·m` or `N m` |
+| Multiply | `N*m`, `N·m` or `N m`. Parentheses after a space need a power, so write `kg*(m/s^2)` or `J (kg K)^-1` |
 | Divide | `mL/min/kg`, `J/(kg*K)` or `/min` |
 | Raise to a whole power | `cm^3`, `s^-1`, `s^(-1)` or `s⁻¹` |
 | Use a number | `mg/(100 mL)`, `10^3/uL` or `1.5e-3 m` |
@@ -63,7 +63,7 @@ A lab adds its own units to a registry, as hosts/c/acquire.c does:
 | Count in tenths of a degree | `0.1 Δ°C` for a difference. For a level, define a scale with the step `0.1 °C` and the zero `0 °C` |
 
 Case matters. Text with two readings is refused, such as `J/kg*K`, `mg/100 mL`, `mg·100 mL⁻¹`,
-`Hz^1/2`, `10*9/L`, `10E9/L`, `1·73`, `28.0855(3)`, `0.1 °C`, `gal`, `oz`, `cal` and `pH`.
+`Hz^1/2`, `10*9/L`, `10E9/L`, `1·73`, `28.0855(3)`, `0.1 °C`, `ppm (mg/kg)`, `gal`, `oz`, `cal` and `pH`.
 
 - **Prefixes:** a f p n µ (or u) m c d da h k M G T
 - **Units that take them:** g m s A K mol cd L (or l) M kat Hz rad N Pa bar Torr J cal_th cal_it eV W
@@ -74,6 +74,8 @@ Case matters. Text with two readings is refused, such as `J/kg*K`, `mg/100 mL`, 
 
 ## What it can't catch
 
+- Units side by side multiply, so a remark with no parentheses is taken for a factor. `ppm mg/kg` is
+  a millionth of `ppm`.
 - Torque and energy aren't told apart, so `N*m` converts to `J`.
 
 ## What's proved
@@ -113,7 +115,8 @@ registry. They are proved, and the same header lists them as proved under each `
 
 - Parsing, and so that text with two readings is refused. It's compared with a plain grammar on every
   text of up to seven pieces, and each way to write a sign, a number or a power is tried. Known
-  units and numbers are also written in other people's notations, and have to be refused or read right.
+  units and numbers are also written in other people's notations, or with remarks in parentheses, and
+  have to be refused or read right.
 - That an error's spot is the troublesome one, by planting mistakes in each argument. The words of
   errors, which names are ambiguous, and which names a lab may choose.
 - The starter's names and units, against published factors, and the factor of each prefix.

@@ -3,7 +3,8 @@
 //     product = factor { ("*" | " ") factor } { "/" factor }
 //     factor  = (name | number | "(" product ")") [power]
 //
-// The first factor can be left out before a "/", as in "/min".
+// The first factor can be left out before a "/", as in "/min". Parentheses that are joined by " "
+// need a power.
 
 import ./numerals
 import ./problem { Fault, Span }
@@ -237,9 +238,27 @@ fn Parser.refusal_of_join(self, token: Token, has_divided: Bool) -> Fault? {
     // "bar(g)" isn't bars times grams.
     :name(_) | :open if touches and not follows_number =>
       Fault(:bad_syntax, token.span, "put *, / or a space before this")
+
+    // Nor is "ppm (mg/kg)" a millionth of a ppm.
+    :open if not touches and closes_without_power(@tokens[@at..]) =>
+      Fault(:ambiguous, token.span, remark_advice)
     else => if has_divided { Fault(:ambiguous, token.span, division_advice) } else { none }
   }
 }
+
+// Whether the "(" that begins `rest` has a ")", with no power after it.
+fn closes_without_power(rest: [Token]) -> Bool {
+  var depth = 0
+  for at, token in rest {
+    if token.kind is :open { depth += 1 }
+    if token.kind is :close { depth -= 1 }
+    if depth == 0 { return rest.get(at + 1)?.kind is not some(:power(_)) }
+  }
+
+  false
+}
+
+const remark_advice = "this could be a remark or a factor; drop a remark, or write * to multiply"
 
 const fraction_advice =
   "this could be a fraction in the power, which isn't allowed; to divide, write (m^3)/2"

@@ -34,6 +34,13 @@ test "text that has two readings is refused" {
   expect reading("m/s 2") == "ambiguous at 4"
 }
 
+test "parentheses after a space need a power of their own" {
+  expect reading(each("J (kg K)^-1", "J ((kg) K) ⁻¹")) == "J:1 kg:-1 K:-1"
+  expect reading(each("kg (m)", "kg ((m)^2)", "kg (m) (s)^2", "(g (m))^2", "12 (m)"))
+    == "ambiguous at 3"
+  expect reading("kg ((m)") == "bad_syntax at 3"
+}
+
 test "broken text is refused at the spot" {
   expect reading("") == "bad_syntax at 0"
   expect reading("kg/") == "bad_syntax at 3"

@@ -74,7 +74,7 @@ const other_units: List<(Text, Text)> = [
   ("lbf", "lb*g0"),
   ("atm", "101325 Pa"),
   ("psi", "lbf/in^2"),
-  ("mmHg", "13.5951 (g/cm^3)*g0*mm"),
+  ("mmHg", "13.5951*(g/cm^3)*g0*mm"),
   ("inHg", "25.4 mmHg"),
   ("cmH2O", "(g/cm^3)*g0*cm"),
   ("inH2O", "2.54 cmH2O"),

@@ -62,6 +62,15 @@ fn follows_name_and_number(pieces: [Piece], last: Int) -> Bool {
     and pieces[start..first].any(piece => piece is :name | :spaced_name)
 }
 
+// Whether the "(" at `at` is closed, and no power comes next.
+fn lacks_power(pieces: [Piece], at: Int) -> Bool {
+  any last in at..pieces.size {
+    pieces[last] is :close
+      and enclosing(pieces, last) == at
+      and pieces.get(last + 1) is not some(:cubed | :inverted)
+  }
+}
+
 fn objection(pieces: [Piece], at: Int) -> Reason? {
   piece = pieces[at]
   previous = pieces.get(at - 1) else Piece.open
@@ -83,6 +92,7 @@ fn objection(pieces: [Piece], at: Int) -> Reason? {
       none
     }
     :name | :open if previous is not :number => :bad_syntax
+    :spaced_open if lacks_power(pieces, at) => :ambiguous
     :times | :name | :spaced_name | :open | :spaced_open => if follows_division(pieces, at) {
       :ambiguous
     } else {
@@ -101,6 +111,9 @@ fn is_bracketed_number(pieces: [Piece], at: Int) -> Bool {
 fn first_objection(pieces: [Piece]) -> Verdict? {
   for at in 0..pieces.size {
     if is_bracketed_number(pieces, at) { return :refused(:ambiguous, span_of(pieces, at)) }
+  }
+
+  for at in 0..pieces.size {
     if objection(pieces, at) is some(reason) { return :refused(reason, span_of(pieces, at)) }
   }
 
@@ -161,14 +174,20 @@ fn can_follow(pieces: [Piece], next: Piece) -> Bool {
   not (next is :name and pieces.last() is some(:name | :spaced_name))
 }
 
-// Seven pieces reach "m/m/m*m". A text grows only while nothing in it is wrong yet.
+// Whether nothing is wrong yet, except that the last parentheses may be waiting for their power.
+fn can_grow(pieces: [Piece]) -> Bool {
+  first_objection(pieces) is none
+    or (pieces.last() is some(:close) and first_objection(pieces + [:cubed]) is none)
+}
+
+// Seven pieces reach "m/m/m*m".
 test "every text of up to seven pieces is read as the grammar says, or refused at its spot" {
   set_time_limit(120s)
   var pending: List<List<Piece>> = [[]]
   while pending.pop() is some(pieces) {
     text = text_of(pieces)
     expect (text, actual(text)) == (text, expected(pieces))
-    if pieces.size == 7 or first_objection(pieces) is not none { continue }
+    if pieces.size == 7 or not can_grow(pieces) { continue }
 
     for next in Piece.all {
       if can_follow(pieces, next) { pending.push(pieces + [next]) }
@@ -180,14 +199,15 @@ test "every text of up to seven pieces is read as the grammar says, or refused a
 test "a long text is too, whatever piece comes last" (picks: [u8; 24], last: Piece) {
   var pieces = List<Piece>()
   for pick in picks {
-    choices = Piece.all.filter(
-      next => can_follow(pieces, next) and first_objection(pieces + [next]) is none
-    )
+    choices = Piece.all.filter(next => can_follow(pieces, next) and can_grow(pieces + [next]))
     pieces.push(choices[pick % choices.size])
 
     var finished = copy pieces
     if can_follow(pieces, last) { finished.push(last) }
-    while enclosing(finished, finished.size) is not none { finished.push(:close) }
+    while enclosing(finished, finished.size) is some(open) {
+      finished.push(:close)
+      if finished[open] is :spaced_open { finished.push(:inverted) }
+    }
 
     text = text_of(finished)
     expect (text, actual(text)) == (text, expected(finished))

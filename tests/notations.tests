@@ -57,7 +57,7 @@ test "a number that has one reading beside a negative power is accepted" {
     ("mg*(100 mL^-1)", "g/(10 mL)"),
     ("mg·(100 mL)⁻¹", "mg/dL"),
     ("N*100 cm^2", "N*dm^2"),
-    ("s*100 (mL/s)", "dL"),
+    ("s*100(mL/s)", "dL"),
   ] {
     expect is_read_as(lab, text, meant)
   }
@@ -141,7 +141,7 @@ test "a product of numbers that has one reading is accepted" {
     ("2.5·4", "10"),
     ("2 · 5", "10"),
     ("2*(3)", "6"),
-    ("2 (3 mL)", "6 mL"),
+    ("2(3 mL)", "6 mL"),
     ("2(10^3)", "2000"),
   ] {
     expect is_read_as(lab, text, meant)

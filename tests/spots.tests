@@ -4,11 +4,12 @@ import ../labunits { Registry }
 import ../src/problem { Input, Problem, Reason, Span }
 
 // The good text has characters of one, two and three bytes, and each is one column wide.
+// Parentheses that may come after a space have a power, here and in the mistakes.
 table Good  | text: Str {
   kilogram  | "kg"
   microgram | "µg⁻¹"
   celsius   | "℃^(-2)"
-  dose      | "(mg/(100 mL))"
+  dose      | "(mg/(100 mL))¹"
   rate      | "(/min)²"
 }
 
@@ -25,25 +26,26 @@ table Mistake    | lead: Str       | spot: Str     | trail: Str | reason: Reason
   unknown_power  | "(m/"           | "°X"          | "²)^3"     | :unknown_unit
   unknown_change | ""              | "Δx"          | ""         | :unknown_unit
   gallon         | ""              | "gal"         | "^-1"      | :ambiguous
-  after_division | "(mL/min/kg"    | "×"           | "h)"       | :ambiguous
-  after_number   | "(mg/100 "      | "mL"          | ")"        | :ambiguous
+  after_division | "(mL/min/kg"    | "×"           | "h)¹"      | :ambiguous
+  after_number   | "(mg/100 "      | "mL"          | ")¹"       | :ambiguous
   counted        | "mg·100 mL"     | "⁻¹"          | ""         | :ambiguous
-  fraction       | "(Hz^1"         | "/"           | "2)"       | :ambiguous
+  fraction       | "(Hz^1"         | "/"           | "2)¹"      | :ambiguous
   two_powers     | "m²"            | "^ 3"         | ""         | :ambiguous
-  two_numbers    | "(1 "           | "500"         | " mL)"     | :ambiguous
-  starred_ten    | "(10"           | "*"           | "9/L)"     | :ambiguous
-  ten_exponent   | "("             | "10E9"        | "/L)"      | :ambiguous
-  raised_point   | "(1"            | "·"           | "73 m²)"   | :ambiguous
-  uncertainty    | "(28.09"        | "("           | "3) g)"    | :ambiguous
-  comma          | "(1"            | ","           | "5 m)"     | :bad_syntax
+  two_numbers    | "(1 "           | "500"         | " mL)¹"    | :ambiguous
+  starred_ten    | "(10"           | "*"           | "9/L)¹"    | :ambiguous
+  ten_exponent   | "("             | "10E9"        | "/L)¹"     | :ambiguous
+  raised_point   | "(1"            | "·"           | "73 m²)¹"  | :ambiguous
+  uncertainty    | "(28.09"        | "("           | "3) g)¹"   | :ambiguous
+  remark         | "ppm "          | "("           | "mg/kg)"   | :ambiguous
+  comma          | "(1"            | ","           | "5 m)¹"    | :bad_syntax
   stray_sign     | "m"             | "√"           | "s"        | :bad_syntax
   bare_minus     | "s"             | "−"           | "1"        | :bad_syntax
   touching       | "bar"           | "("           | "g)"       | :bad_syntax
   two_signs      | "m*"            | "·"           | "s"        | :bad_syntax
-  empty_group    | "("             | ")"           | ""         | :bad_syntax
+  empty_group    | "("             | ")"           | "¹"        | :bad_syntax
   half_power     | "Hz"            | "^0.5"        | ""         | :bad_syntax
-  zero           | "(m/"           | "0.0"         | ")"        | :out_of_range
-  long_number    | "("             | "1e9999"      | " m)"      | :out_of_range
+  zero           | "(m/"           | "0.0"         | ")¹"       | :out_of_range
+  long_number    | "("             | "1e9999"      | " m)¹"     | :out_of_range
   long_power     | "m"             | "^9999999999" | ""         | :out_of_range
   power_of_power | "(m^65536)"     | "⁶⁵⁵³⁶"       | ""         | :out_of_range
   huge_size      | ""              | "km"          | "^999"     | :out_of_range
@@ -82,7 +84,9 @@ fn surroundings(earlier: Factors, later: Factors, place: Place) -> (Text, Text) 
   var before = if place is :zero { "−20 " } else { "" }, after = ""
   for (good, join, opens) in earlier {
     before.add("{good.text}{join.text}{if opens { "(" } else { "" }}")
-    if opens { after.add(")") }
+    if opens {
+      after.insert(0, if join is :space | :thin { ")¹" } else { ")" })
+    }
   }
 
   for (good, join, _) in later { after.add("{join.text}{good.text}") }

@@ -104,6 +104,7 @@ static void *read_huge_texts(void *lab) {
   free(text);
 
   expect_refusal(lab, repeated("(", 1000000, "m"), labunits_Reason_out_of_range);
+  expect_refusal(lab, repeated("m (", 300000, "m"), labunits_Reason_out_of_range);
   expect_refusal(lab, repeated("9", 1000000, "m"), labunits_Reason_out_of_range);
   expect_refusal(lab, repeated("in*", 300000, "m"), labunits_Reason_out_of_range);
   expect_refusal(lab, repeated("µ", 500000, "m"), labunits_Reason_unknown_unit);
