@@ -23,10 +23,13 @@ table Known  | text: Str | size: F64          | powers: [Int; 4] | zero: F64? {
 type Power = Int where -2 <= it <= 2
 type Step = times(Known) | over(Known) | raise(Power)
 type Steps = List<Step> where it.size <= 4
-data Model { text: Text, size: F64, powers: [Int; 4], zero: F64? }
+
+// `above` is what the names with positive powers measure together.
+data Model { text: Text, size: F64, powers: [Int; 4], zero: F64?, above: [Int; 4] = [0; 4] }
 
 fn model(first: Known, steps: [Step]) -> Model {
   var unit = Model { text: first.text, size: first.size, powers: first.powers, zero: first.zero }
+  unit.above = first.powers
   for step in steps {
     unit.zero = none
     match step {
@@ -34,6 +37,7 @@ fn model(first: Known, steps: [Step]) -> Model {
         unit.text = "({unit.text})*{other.text}"
         unit.size *= other.size
         for i in 0..4 { unit.powers[i] += other.powers[i] }
+        for i in 0..4 { unit.above[i] += other.powers[i] }
       }
       :over(other) => {
         unit.text = "{unit.text}/{other.text}"
@@ -43,7 +47,11 @@ fn model(first: Known, steps: [Step]) -> Model {
       :raise(power) => {
         unit.text = "({unit.text})^{power}"
         unit.size = unit.size.powi(power)
-        for i in 0..4 { unit.powers[i] *= power }
+        for i in 0..4 {
+          below = unit.powers[i] - unit.above[i]
+          unit.above[i] = power * if power < 0 { below } else { unit.above[i] }
+          unit.powers[i] *= power
+        }
       }
     }
   }
@@ -51,8 +59,12 @@ fn model(first: Known, steps: [Step]) -> Model {
   unit
 }
 
+// It's a mass over a mass, or a volume over a volume.
+fn Model.is_fraction(self) -> Bool { @powers == [0; 4] and @above is [1, 0, 0, 0] | [0, 3, 0, 0] }
+
 fn agrees(lab: Registry, source: Model, target: Model, reading: F64) -> Bool {
-  is_alike = source.powers == target.powers
+  kinds_differ = source.is_fraction() and target.is_fraction() and source.above != target.above
+  is_alike = source.powers == target.powers and not kinds_differ
   is_mixed = (source.zero is none) != (target.zero is none)
   converter = lab.converter(source.text, target.text) catch e {
     return if is_alike {
@@ -72,6 +84,18 @@ test "every pair of units agrees with the model" {
   lab = Registry.new()
   for a in Known.all {
     for b in Known.all { expect agrees(lab, model(a, []), model(b, []), -37.5) }
+  }
+}
+
+test "so does every pair of ratios that cancel" {
+  lab = Registry.new()
+  var ratios = List<Model>()
+  for unit in Known.all {
+    for power in -2..=2 { ratios.push(model(unit, [:over(unit), :raise(power)])) }
+  }
+
+  for a in ratios {
+    for b in ratios { expect agrees(lab, a, b, -37.5) }
   }
 }
 

@@ -1,0 +1,118 @@
+// Writes each kind of fraction in many ways, and under a lab's own names, and converts each to
+// each.
+
+import ../labunits { Registry }
+
+type Kind = mass | volume | amount | other
+
+// The powers above the line add up to more than 32 bits before they cancel.
+const huge = "(s/s)^2147483647*(s/s)^2147483647*(Hz/Hz)^2147483647*(Hz/Hz)^2147483647"
+
+const ratios: List<(Text, Kind)> = [
+  ("g/kg", :mass),
+  ("mg/(100 g)", :mass),
+  ("kg⁻¹ Δlb", :mass),
+  ("(kg/g)^-1", :mass),
+  ("%*g/g", :mass),
+  ("g*s^0/kg", :mass),
+  ("{huge}*g/kg", :mass),
+  ("mL/L", :volume),
+  ("cm^3/m^3", :volume),
+  ("in*ft*m/gal_us", :volume),
+  ("cc/m^2/mm", :volume),
+  ("mmol/mol", :amount),
+  ("mM*L/(kat*s)", :amount),
+  ("%", :other),
+  ("1e-6", :other),
+  ("mm/m", :other),
+  ("mM/M", :other),
+  ("(g/kg)^2", :other),
+  ("g*mL/(kg*L)", :other),
+  ("(g/h)/(kg/h)", :other),
+  (huge, :other),
+]
+
+fn clash(a: Kind, b: Kind) -> Bool { a != b and a is not :other and b is not :other }
+
+fn is_refused(lab: Registry, from: Str, to: Str) -> Bool {
+  _ = lab.converter(from, to) catch problem {
+    expect problem.reason is :different_things
+    return true
+  }
+
+  false
+}
+
+fn expect_kind(lab: Registry, text: Str, kind: Kind) {
+  for (other, other_kind) in ratios {
+    expect is_refused(lab, text, other) == clash(kind, other_kind)
+    expect is_refused(lab, other, text) == clash(kind, other_kind)
+  }
+}
+
+test "two ratios are refused just if they're different kinds of fraction" {
+  lab = Registry.new()
+  for (text, kind) in ratios { expect_kind(lab, text, kind) }
+}
+
+table Use        | before: Str | after: Str | keeps_kind: Bool {
+  alone          | ""          | ""         | true
+  prefixed       | "k"         | ""         | true
+  marked         | "Δm"        | ""         | true
+  tenths         | "0.1 "      | ""         | true
+  divided        | "2*delta_"  | "/3"       | true
+  inverted_twice | "(10/"      | ")^-1"     | true
+  first_power    | ""          | "^1"       | true
+  inverted       | "1/"        | ""         | true
+  squared        | ""          | "²"        | false
+  percent        | "%*"        | ""         | false
+}
+
+type Uses = List<Use> where it.size <= 4
+
+test "a fraction keeps its kind through any chain of a lab's names" (pick: u8, uses: Uses) {
+  first = ratios[pick % ratios.size]
+  var lab = Registry.new(), text = copy first.0, kind = first.1
+  for at, use in uses {
+    lab.define("part{at}", text, :with_prefixes)
+    text = "{use.before}part{at}{use.after}"
+    if not use.keeps_kind { kind = :other }
+    expect_kind(lab, text, kind)
+  }
+}
+
+test "a fraction can be made of a lab's units, but not of its own bases" {
+  var lab = Registry.new()
+  lab.define("drop", "0.05 mL", :without_prefixes)
+  lab.define_base("mass", :with_prefixes)
+  expect_kind(lab, "drop/L", :volume)
+  expect_kind(lab, each("mass/kmass", "g*mass/(kg*mass)"), :other)
+}
+
+test "a scale is its step's kind of fraction, and its zero can't be another kind" {
+  plain: List<(Text, Kind)> = [
+    ("g/kg", :mass),
+    ("mL/L", :volume),
+    ("mmol/mol", :amount),
+    ("%", :other),
+  ]
+  for (step, kind) in plain {
+    for (zero, zero_kind) in plain {
+      var lab = Registry.new()
+      if clash(kind, zero_kind) {
+        expect lab.define_scale("excess", step, "5 {zero}") fails problem
+          and problem.reason is :different_things
+          and problem.input is :zero
+      } else {
+        lab.define_scale("excess", step, "5 {zero}")
+        lab.define_scale("tenths", "0.1 excess", "0 excess")
+        expect lab.converter("tenths", "excess").convert(10.0) == 1.0
+        for (other, other_kind) in plain {
+          for name in ["excess", "Δexcess", "tenths"] {
+            expect is_refused(lab, name, other) == clash(kind, other_kind)
+          }
+        }
+      }
+    }
+  }
+}
