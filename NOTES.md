@@ -1,13 +1,19 @@
 # Notes
 
 ## Open questions
-- **Do a mass fraction and a volume fraction measure different things?** Here they don't: `g/kg`
-  converts to `mL/L` one for one, which is wrong unless the densities agree. The alternative is to
-  refuse ratios whose cancelled units differ.
+- **May a scale's zero be another kind of fraction than its step?** Here the step `g/kg` with the zero
+  `5 mL/L` is refused as measuring different things, since that zero would be converted to a mass
+  fraction.
+- **Is the inverse of a lab's fraction that kind of fraction?** Here `1/ppmv` is one by volume, as
+  `L/uL` is. With any other power or beside another name, as in `ppmv^2` or `%*ppmv`, it's a plain
+  ratio.
+- **Is `1e-6(mg/kg)` a remark?** Here parentheses that touch a number still multiply, as in `2(10^3)`,
+  since there's no white space between them.
 
 ## Rules that must always hold
 1. **Different things never convert.** If two units measure different things, I get an explanation
-   and no converter. If they measure the same thing, I'm not told that they don't.
+   and no converter. If they measure the same thing, I'm not told that they don't. A fraction by mass,
+   by volume or by amount never converts straight to one of the other two, whatever my lab calls it.
 2. **Warming by ten degrees is never being at ten degrees.** A level on a scale never converts to
    or from a difference, and a scale's offset never gets into a compound unit. A number times a
    scale, such as `0.1 °C`, is never taken for a difference unless I write Δ, or give it as a scale's
@@ -21,8 +27,13 @@
 6. **Nothing that I type takes the acquisition program down.**
 
 ## Other rules
-- Units measure the same thing if their powers of the base quantities agree. So `N*m` converts to `J`,
-  and `g/kg` to `%` or `mL/L`.
+- Units measure the same thing if their powers of the base quantities agree, unless they're different
+  kinds of fraction. So `N*m` converts to `J`.
+- A unit is a fraction by mass if its names with positive powers together measure a mass, and its
+  names with negative powers together divide by a mass. Numbers don't count. Fractions by volume and
+  by amount of substance are told in the same way. A refusal names both kinds.
+- A lab's name for a fraction stays that kind, also with a prefix, with Δ or with numbers. A lab's
+  scale is the kind that its step is.
 - Angle is a base quantity. So `rpm` converts to `rad/s` and `rev/s`, but not to `Hz`.
 - `°C/min` needs no Δ: a scale in a compound unit is a difference.
 - A bare `K` is always a level, and a change is `ΔK`. So a rise of 10 that's typed as `K` converts to

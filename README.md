@@ -63,7 +63,8 @@ A lab adds its own units to a registry, as hosts/c/acquire.c does:
 | Count in tenths of a degree | `0.1 Δ°C` for a difference. For a level, define a scale with the step `0.1 °C` and the zero `0 °C` |
 
 Case matters. Text with two readings is refused, such as `J/kg*K`, `mg/100 mL`, `mg·100 mL⁻¹`,
-`Hz^1/2`, `10*9/L`, `10E9/L`, `1·73`, `28.0855(3)`, `0.1 °C`, `ppm (mg/kg)`, `gal`, `oz`, `cal` and `pH`.
+`Hz^1/2`, `10*9/L`, `10E9/L`, `1·73`, `28.0855(3)`, `0.1 °C`, `ppm (mg/kg)`, `gal`, `oz`, `cal` and
+`pH`.
 
 - **Prefixes:** a f p n µ (or u) m c d da h k M G T
 - **Units that take them:** g m s A K mol cd L (or l) M kat Hz rad N Pa bar Torr J cal_th cal_it eV W
@@ -74,6 +75,9 @@ Case matters. Text with two readings is refused, such as `J/kg*K`, `mg/100 mL`, 
 
 ## What it can't catch
 
+- Fractions by mass, by volume and by amount of substance, such as `g/kg`, `mL/L` and `mmol/mol`, don't
+  convert to each other. But every other plain ratio, such as `%`, `ppm`, `mm/m` or a number, converts
+  to and from all three. To have the kind checked, define a name for it, such as `ppmv` for `uL/L`.
 - Units side by side multiply, so a remark with no parentheses is taken for a factor. `ppm mg/kg` is
   a millionth of `ppm`.
 - Torque and energy aren't told apart, so `N*m` converts to `J`.
@@ -87,9 +91,12 @@ The proofs about meaning start from the names, numbers and powers that a text wa
   of their sizes. It never has an offset, and one scale in it makes it a difference.
 - **A number times a scale.** Numbers beside one name, whose power is 1, never make a level a
   difference. Such text is refused in a conversion and in a unit's definition.
-- **Mismatches.** Two units get no converter if they measure different things, or if one is a level
-  and the other a difference, and the reason says which. No chain of converters leads from being at
-  a temperature to a change in one, whatever a lab defines.
+- **Fractions.** A compound is a fraction by mass, volume or amount just if its names put that both
+  above and below the line, or it's a name for such a fraction, or its inverse, with only numbers
+  beside it. A definition, a prefix and Δ keep the kind, and a scale has its step's.
+- **Mismatches.** Two units get no converter if they measure different things, as two kinds of
+  fraction do, or if one is a level and the other a difference, and the reason says which. No chain
+  of converters leads from being at a temperature to a change in one, whatever a lab defines.
 - **Conversions.** Any other two units get a converter just if their exact factor and offset are each
   zero or within a double's normal range. With those exact numbers, a converted reading stands for
   just what the reading did, and the converter holds those two numbers rounded. The rounding is only

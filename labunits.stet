@@ -60,6 +60,13 @@ export fn Registry.converter(self, from: [u8], to: [u8]) -> Converter fails Prob
     (@names.read(from).role is :level(_)) == (@names.read(to).role is :level(_))
   }
 
+  // A fraction never converts straight to one of something else, whatever the lab calls them.
+  claim if succeeds
+      and @names.read(from).fraction_kind is some(kind)
+      and @names.read(to).fraction_kind is some(wanted) {
+    kind == wanted
+  }
+
   // The converter has the exact conversion's factor and offset, each rounded once.
   claim if succeeds {
     result.is_rounded_from(Conversion.between(@names.read(from), @names.read(to)))

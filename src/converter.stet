@@ -2,6 +2,7 @@
 
 import ./dimension { Base }
 import ./fraction { Fraction, adds_back, distributes, equal_in_turn, equal_products, equal_sums }
+import ./fraction_kind { FractionKind }
 import ./ratio { Ratio }
 import ./unit { Role, Unit }
 
@@ -11,10 +12,15 @@ pub type Converter { factor: F64, offset: F64 }
 // A conversion before it's rounded.
 pub data Conversion { factor: Ratio, offset: Ratio }
 
-pub type Mismatch = different_things | level_and_difference | too_far_apart
+pub type Mismatch =
+  | different_things
+  | different_fractions(FractionKind, FractionKind)
+  | level_and_difference
+  | too_far_apart
 
 pub spec fn measure_the_same(a: Unit, b: Unit) -> Bool {
   every base: Base { a.dimension.power_of(base) == b.dimension.power_of(base) }
+    and (a.fraction_kind is none or b.fraction_kind is none or a.fraction_kind == b.fraction_kind)
 }
 
 pub spec fn mix_level_and_difference(a: Unit, b: Unit) -> Bool {
@@ -62,7 +68,8 @@ table can_convert(source: Role, target: Role) -> Bool {
 }
 
 pub fn Converter.between(source: Unit, target: Unit) -> Converter fails Mismatch {
-  claim (fails :different_things) == not measure_the_same(source, target)
+  claim (fails :different_things | :different_fractions(_, _))
+    == not measure_the_same(source, target)
   claim (fails :level_and_difference)
     == (measure_the_same(source, target) and mix_level_and_difference(source, target))
   claim if measure_the_same(source, target) and not mix_level_and_difference(source, target) {
@@ -72,6 +79,7 @@ pub fn Converter.between(source: Unit, target: Unit) -> Converter fails Mismatch
   claim if succeeds { result.is_rounded_from(Conversion.between(source, target)) }
 
   if source.dimension != target.dimension { fail :different_things }
+  if source.clashing_kinds(target) is some((from, to)) { fail :different_fractions(from, to) }
   if not can_convert(source.role, target.role) { fail :level_and_difference }
 
   exact = Conversion.between(source, target)

@@ -13,7 +13,7 @@ pub type Base =
   | own(Text)  // Something that a lab counts, by the name of its unit.
 
 // A base that cancels out is removed, so two dimensions are `==` if all of their powers are.
-pub type Dimension { powers: Map<Base, i32> }
+pub type Dimension { pub readonly powers: Map<Base, i32> }
   claim every _, power in @powers { power != 0 }
 
 pub fn Dimension.plain_number() -> Dimension {

@@ -70,6 +70,11 @@ pub fn explain(mismatch: Mismatch, source: Typed, target: Typed) -> Fault {
       link = missing_link(source.unit.dimension, target.unit.dimension)
       Fault(:different_things, whole, "{opening}: {contrast}{link}{letter_hint(source, target)}")
     }
+    :different_fractions(from, to) => {
+      contrast = "{source.shown()} is a fraction by {from.word}, "
+        + "but {target.shown()} is a fraction by {to.word}"
+      Fault(:different_things, whole, "{opening}: {contrast}")
+    }
     :level_and_difference => {
       contrast = "{source.stands_for()}, but {target.stands_for()}"
       Fault(:level_and_difference, whole, "{opening}: {contrast}; {difference_advice}")

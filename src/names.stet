@@ -1,8 +1,9 @@
 // The names that units go by, and the unit that a whole text stands for.
 
 import ./ambiguous
-import ./dimension { Base }
+import ./dimension { Base, Dimension }
 import ./fraction { Fraction, equal_in_turn, equal_products, whole }
+import ./fraction_kind { FractionKind, Numerator }
 import ./grammar { Formula, Term }
 import ./problem { Fault, Span }
 import ./ratio { Ratio }
@@ -144,11 +145,12 @@ fn prefixed_forms(name: Str, unit: Unit) -> List<(Text, Unit)> {
   entries
 }
 
-// Whether that term has the power 1, and there are others, all of which are numbers.
+spec fn others_are_numbers(terms: [Term], at: Int) -> Bool {
+  every i, term in terms { i == at or term.atom is :number(_) }
+}
+
 spec fn is_multiplied_by_numbers(terms: [Term], at: Int) -> Bool {
-  terms.size > 1 and every i, term in terms {
-    if i == at { term.power == 1 } else { term.atom is :number(_) }
-  }
+  terms.size > 1 and others_are_numbers(terms, at) and terms.get(at)?.power == 1
 }
 
 spec fn Names.named_by(self, term: Term) -> Unit? {
@@ -204,17 +206,17 @@ fn Names.doubt_about_scale(self, formula: Formula) -> Fault? {
   :compound(terms) = formula else return none
   term = try only_name(terms)
   :name(name) = term.atom else never
-  if terms.size == 1 or @find(name)?.role is not some(:level(_)) { return none }
+  if terms.size == 1 or term.power != 1 or @find(name)?.role is not some(:level(_)) { return none }
 
   advice = "write Δ{name} for a difference, or define a scale for a level"
   Fault(:ambiguous, term.span, "a number times {name} could be a level or a difference; {advice}")
 }
 
-// Returns the one term that isn't a number, if there's just one and its power is 1.
+// Returns the one term that isn't a number, if there's just one.
 fn only_name(terms: [Term]) -> Term? {
   first = try terms.find_where(term => term.atom is :name(_))
   last = try terms.find_last_where(term => term.atom is :name(_))
-  if first == last and terms[first].power == 1 { terms[first] } else { none }
+  if first == last { terms[first] } else { none }
 }
 
 // Returns the scale that counts in steps of `step` from the reading in `zero`, such as "273.15 K".
@@ -223,6 +225,7 @@ pub fn Names.read_scale(self, step: Unit, zero: [u8]) -> Unit fails Fault {
   claim if succeeds {
     identical(result.dimension, step.dimension)
       and result.size == step.size
+      and result.fraction_kind == step.fraction_kind
       and result.role is :level(_)
   }
 
@@ -230,6 +233,9 @@ pub fn Names.read_scale(self, step: Unit, zero: [u8]) -> Unit fails Fault {
       and grammar.parse_reading(zero) returns (reading, formula)
       and @evaluate(formula) returns unit {
     unit.dimension == step.dimension
+      and (unit.fraction_kind is none
+        or step.fraction_kind is none
+        or unit.fraction_kind == step.fraction_kind)
       and unit.role is not :difference
       and result.origin().equals(unit.meaning_of(reading.value()))
   }
@@ -241,6 +247,11 @@ pub fn Names.read_scale(self, step: Unit, zero: [u8]) -> Unit fails Fault {
   whole = Span { start: 0, end: zero.size }
   if unit.dimension != step.dimension {
     fail Fault(:different_things, whole, "a scale's zero has to measure the same thing as its step")
+  }
+
+  if unit.clashing_kinds(step) is some((of_zero, of_step)) {
+    contrast = "this zero is a fraction by {of_zero.word}, but the step is one by {of_step.word}"
+    fail Fault(:different_things, whole, contrast)
   }
 
   if unit.role is :difference {
@@ -256,7 +267,17 @@ pub fn Names.read_scale(self, step: Unit, zero: [u8]) -> Unit fails Fault {
 fn Names.evaluate(self, formula: Formula) -> Unit fails Fault {
   // No offset gets into a compound unit.
   claim if succeeds and formula is :compound(_) { result.role is not :level(_) }
-  claim if succeeds and formula is :compound(terms) { identical(result, @product(terms)) }
+  claim if succeeds and formula is :compound(terms) {
+    identical(result.dimension, @product(terms).dimension)
+      and identical(result.size, @product(terms).size)
+      and identical(result.role, @product(terms).role)
+  }
+
+  claim if succeeds and formula is :compound(terms) {
+    every kind: FractionKind {
+      (result.fraction_kind == kind) == @is_fraction_by(terms, kind)
+    }
+  }
 
   // A name by itself means just what it was defined as, and is refused only if it's unknown or
   // huge.
@@ -272,6 +293,7 @@ fn Names.evaluate(self, formula: Formula) -> Unit fails Fault {
   claim if succeeds and formula is :alone(Term { atom: :number(number), .. }) {
     result.size == number
       and result.role is :amount
+      and result.fraction_kind is none
       and every base: Base { result.dimension.power_of(base) == 0 }
   }
 
@@ -282,7 +304,10 @@ fn Names.evaluate(self, formula: Formula) -> Unit fails Fault {
       if not unit.size.is_bounded() { fail too_extreme(term) }
       unit
     }
-    :compound(terms) => @product(terms)
+    :compound(terms) => {
+      unit = @product(terms)
+      unit.as_fraction(@fraction_kind_of(terms, unit.dimension))
+    }
   }
 }
 
@@ -359,6 +384,91 @@ fn Names.product(self, terms: [Term]) -> Unit fails Fault {
   total
 }
 
+spec fn Names.power_above(self, terms: [Term], base: Base) -> Int {
+  terms.sum(term => if term.power > 0 { @power_in(term, base) } else { 0 })
+}
+
+spec fn Names.power_below(self, terms: [Term], base: Base) -> Int {
+  terms.sum(term => if term.power < 0 { @power_in(term, base) } else { 0 })
+}
+
+proof fn Names.sides_add_up(self, terms: [Term], base: Base) {
+  claim @power_above(terms, base) + @power_below(terms, base)
+    == terms.sum(term => @power_in(term, base))
+
+  if not terms.is_empty() { @sides_add_up(terms[..terms.size - 1], base) }
+}
+
+// As g/kg does for mass.
+spec fn Names.spells_fraction(self, terms: [Term], kind: FractionKind) -> Bool {
+  every base: Base {
+    @power_above(terms, base) == kind.power_of(base)
+      and @power_below(terms, base) == -kind.power_of(base)
+  }
+}
+
+proof fn Names.fraction_needs_two_names(self, terms: [Term], kind: FractionKind) {
+  claim if @spells_fraction(terms, kind) {
+    (any term in terms { term.atom is :name(_) and term.power > 0 })
+      and (any term in terms { term.atom is :name(_) and term.power < 0 })
+  }
+
+  prove if @spells_fraction(terms, kind) {
+    @power_above(terms, kind.base) > 0 and @power_below(terms, kind.base) < 0
+  }
+}
+
+// As "0.1 ppmv" does for volume. So does "1/ppmv", since L/uL is a fraction by volume too.
+spec fn Names.names_fraction(self, terms: [Term], kind: FractionKind) -> Bool {
+  any at, term in terms {
+    others_are_numbers(terms, at)
+      and term.power is 1 | -1
+      and @named_by(term) is some(unit)
+      and unit.fraction_kind == kind
+  }
+}
+
+spec fn Names.is_fraction_by(self, terms: [Term], kind: FractionKind) -> Bool {
+  @spells_fraction(terms, kind) or @names_fraction(terms, kind)
+}
+
+// `dimension` is what all of the terms measure together.
+fn Names.fraction_kind_of(self, terms: [Term], dimension: Dimension) -> FractionKind? {
+  proved require every base: Base {
+    dimension.power_of(base) == terms.sum(term => @power_in(term, base))
+  }
+
+  claim every kind: FractionKind { (result == kind) == @is_fraction_by(terms, kind) }
+
+  if only_name(terms) is some(Term { atom: :name(name), power: 1 | -1, .. }) {
+    prove every kind: FractionKind { not @spells_fraction(terms, kind) } by {
+      @fraction_needs_two_names(terms, kind)
+    }
+
+    return (try @find(name)).fraction_kind
+  }
+
+  // If everything cancels, what's below the line is the same as what's above it.
+  prove every base: Base {
+    @power_above(terms, base) + @power_below(terms, base) == dimension.power_of(base)
+  } by {
+    @sides_add_up(terms, base)
+  }
+
+  if dimension != Dimension.plain_number() { return none }
+
+  var above = Numerator.new()
+  for at, term in terms {
+    invariant every base: Base { above.power_of(base) == @power_above(terms[..at], base) }
+
+    if term.power > 0 and term.atom is :name(name) and @find(name) is some(unit) {
+      above.multiply(unit.dimension, term.power)
+    }
+  }
+
+  above.kind()
+}
+
 fn too_extreme(term: Term) -> Fault {
   Fault(:out_of_range, term.span, "this makes the unit too large or too small to work with")
 }
@@ -424,6 +534,7 @@ fn Names.find(self, name: Str) -> Unit? {
         and change.role is :difference
         and identical(change.size, unit.size)
         and identical(change.dimension, unit.dimension)
+        and change.fraction_kind == unit.fraction_kind
     } else {
       result is none
     }

@@ -2,6 +2,7 @@
 
 import ./dimension { Base, Dimension }
 import ./fraction { Fraction, equal_in_turn, equal_products, equal_sums, whole }
+import ./fraction_kind { FractionKind }
 import ./ratio { Ratio }
 
 pub type Role =
@@ -18,6 +19,8 @@ pub type Unit {
   pub readonly dimension: Dimension,
   pub readonly size: Ratio,
   pub readonly role: Role = :amount,
+  // This is none for any other ratio, such as % or mm/m, and for a unit that isn't a ratio.
+  pub readonly fraction_kind: FractionKind? = none,
 }
   claim @size.value().top != 0
   // If a temperature were an amount, °C would convert to it, and it to Δ°C.
@@ -35,6 +38,7 @@ pub spec fn Unit.origin(self) -> Fraction {
 pub spec fn Unit.is_multiple_of(self, other: Unit, factor: Fraction) -> Bool {
   identical(@dimension, other.dimension)
     and identical(@role, other.role)
+    and @fraction_kind == other.fraction_kind
     and @size.value().equals(other.size.value().times(factor))
 }
 
@@ -59,6 +63,16 @@ pub fn Unit.scaled(self, factor: Ratio) -> Unit {
 }
 
 pub fn Unit.as_difference(self) -> Unit { Unit { ..self, role: :difference } }
+
+pub fn Unit.as_fraction(take self, fraction_kind: FractionKind?) -> Unit {
+  Unit { ..self, fraction_kind }
+}
+
+// Returns the kinds of the two units, if they're fractions of different things.
+pub fn Unit.clashing_kinds(self, other: Unit) -> (FractionKind, FractionKind)? {
+  kinds = (try @fraction_kind, try other.fraction_kind)
+  if kinds.0 == kinds.1 { none } else { kinds }
+}
 
 // Returns the scale that counts in steps of this unit from `zero`, which is in the base units.
 pub fn Unit.counted_from(self, take zero: Ratio) -> Unit { Unit { ..self, role: :level(zero) } }

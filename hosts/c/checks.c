@@ -103,6 +103,12 @@ static void *read_huge_texts(void *lab) {
   labunits_drop_Converter(&converter);
   free(text);
 
+  text = repeated("(Hz/Hz)*(s/s)*", 75000, "g/kg");
+  labunits_Problem problem = refused(lab, text, "mL/L");
+  CHECK(problem.reason == labunits_Reason_different_things);
+  labunits_drop_Problem(&problem);
+  free(text);
+
   expect_refusal(lab, repeated("(", 1000000, "m"), labunits_Reason_out_of_range);
   expect_refusal(lab, repeated("m (", 300000, "m"), labunits_Reason_out_of_range);
   expect_refusal(lab, repeated("9", 1000000, "m"), labunits_Reason_out_of_range);
