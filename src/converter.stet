@@ -123,7 +123,11 @@ proof fn keeps_meaning(
   spec spread = reading.times(scaled).plus(shifted)
   spec converted = exact.applied_to(reading).times(step)
   distributes(reading, exact.factor.value(), exact.offset.value(), step)
+
+  // In the base units, the offset is the distance between the zeros.
   equal_in_turn(shifted, gap, distance)
+
+  // In the base units, the factor is the source's step.
   equal_products(reading, reading, scaled, source.size.value())
 
   // The two parts are the reading's steps, and the distance between the two zeros.

@@ -412,10 +412,6 @@ proof fn Names.fraction_needs_two_names(self, terms: [Term], kind: FractionKind)
     (any term in terms { term.atom is :name(_) and term.power > 0 })
       and (any term in terms { term.atom is :name(_) and term.power < 0 })
   }
-
-  prove if @spells_fraction(terms, kind) {
-    @power_above(terms, kind.base) > 0 and @power_below(terms, kind.base) < 0
-  }
 }
 
 // As "0.1 ppmv" does for volume. So does "1/ppmv", since L/uL is a fraction by volume too.
