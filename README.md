@@ -90,7 +90,7 @@ The proofs about meaning start from the names, numbers and powers that a text wa
   compound has only known names, and measures what its terms do together, with exactly the product
   of their sizes. It never has an offset, and one scale in it makes it a difference.
 - **A number times a scale.** Numbers beside one name, whose power is 1, never make a level a
-  difference. Such text is refused in a conversion and in a unit's definition.
+  difference. If that name is a level, the text is refused in a conversion and in a unit's definition.
 - **Fractions.** A compound is a fraction by mass, volume or amount just if its names put that both
   above and below the line, or it's a name for such a fraction, or its inverse, with only numbers
   beside it. A definition, a prefix and Δ keep the kind, and a scale has its step's.
@@ -127,6 +127,8 @@ registry. They are proved, and the same header lists them as proved under each `
 - That an error's spot is the troublesome one, by planting mistakes in each argument. The words of
   errors, which names are ambiguous, and which names a lab may choose.
 - The starter's names and units, against published factors, and the factor of each prefix.
+- Which base and power each kind of fraction stands for, such as length cubed for volume. Fractions
+  are written in many ways, and each is converted to each.
 - That a new base converts to nothing else, and that a scale with a fitting zero is accepted. A plain
   model of a lab's definitions checks those, with all of their other effects.
 - When a single unit is refused as out of range, for its size, its powers or its nesting.
