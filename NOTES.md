@@ -1,23 +1,19 @@
 # Notes
 
 ## Open questions
-- **May a scale's zero be another kind of fraction than its step?** Here the step `g/kg` with the zero
-  `5 mL/L` is refused as measuring different things, since that zero would be converted to a mass
-  fraction.
-- **Is the inverse of a lab's fraction that kind of fraction?** Here `1/ppmv` is one by volume, as
-  `L/uL` is. With any other power or beside another name, as in `ppmv^2` or `%*ppmv`, it's a plain
-  ratio.
-- **Is `1e-6(mg/kg)` a remark?** Here parentheses that touch a number still multiply, as in `2(10^3)`,
-  since there's no white space between them.
+- **Is the fact `1/(25 °C)` a level?** Here it's a difference, as it is in unit text, since it can't be
+  told from a coefficient such as `0.04/°C`. Only a number times a scale, such as `25 °C`, is refused.
 
 ## Rules that must always hold
-1. **Different things never convert.** If two units measure different things, I get an explanation
-   and no converter. If they measure the same thing, I'm not told that they don't. A fraction by mass,
-   by volume or by amount never converts straight to one of the other two, whatever my lab calls it.
+1. **Different things convert only through my facts.** If two units measure different things, and the
+   facts that I gave for that converter don't lead from one to the other, I get an explanation and no
+   converter. If they measure the same thing, I'm not told that they don't. A fraction by mass, by
+   volume or by amount never converts straight to one of the other two, whatever my lab calls it and
+   whatever facts I give.
 2. **Warming by ten degrees is never being at ten degrees.** A level on a scale never converts to
    or from a difference, and a scale's offset never gets into a compound unit. A number times a
    scale, such as `0.1 °C`, is never taken for a difference unless I write Δ, or give it as a scale's
-   step.
+   step. No fact lets being at a temperature become a change in one.
 3. **My readings come out right.** Each one in a batch is converted once, with only a double's
    rounding.
 4. **Nothing is guessed.** Text that's unknown, or could be read in two ways, is refused, and the
@@ -25,6 +21,10 @@
 5. **My own units never change the others.** A name that worked before a definition means the same
    after it, and a definition that's refused changes nothing.
 6. **Nothing that I type takes the acquisition program down.**
+7. **Each of my facts is used exactly once.** None is ignored, and if they could be used in two ways I
+   get no converter.
+8. **The order of my facts doesn't matter.** It never changes whether I get a converter, or its
+   numbers.
 
 ## Other rules
 - Units measure the same thing if their powers of the base quantities agree, unless they're different
@@ -33,7 +33,9 @@
   names with negative powers together divide by a mass. Numbers don't count. Fractions by volume and
   by amount of substance are told in the same way. A refusal names both kinds.
 - A lab's name for a fraction stays that kind, also with a prefix, with Δ or with numbers. A lab's
-  scale is the kind that its step is.
+  scale is the kind that its step is, and its zero can't be another kind.
+- The inverse of a lab's fraction is that kind too, so `1/ppmv` is a fraction by volume. With any other
+  power or beside another name, as in `ppmv^2` or `%*ppmv`, it's a plain ratio.
 - Angle is a base quantity. So `rpm` converts to `rad/s` and `rev/s`, but not to `Hz`.
 - `°C/min` needs no Δ: a scale in a compound unit is a difference.
 - A bare `K` is always a level, and a change is `ΔK`. So a rise of 10 that's typed as `K` converts to
@@ -47,7 +49,7 @@
   multiply by their number.
 - Parentheses that follow a factor after white space are refused as ambiguous, at the `(`, unless they
   carry a power. A number is a factor too, as in `2 (m/s)`, except the one that begins a scale's zero.
-  With no space, `2(m/s)` is a product and `bar(g)` is bad syntax.
+  With no space, `2(m/s)` and `1e-6(mg/kg)` are products, and `bar(g)` is bad syntax.
 - Text that some people write for one number isn't read as another. That's `10` with an exponent or
   a `*` (`10e3`, `10*9`), a raised dot after a whole number (`1·73`), and a number or a fraction in
   parentheses after a number (`10(9)`, `1 (1/2)`). `10 * 9`, `10×9`, `2·10³` and `2*(3)` are products.
@@ -61,9 +63,21 @@
   `cal` with prefixes leaves `kcal` to be defined separately.
 - If several arguments are wrong, the first is blamed. A taken name is only reported once the rest of
   its definition is right.
-- A mismatch is the fault of neither text, so its spot is the whole of the wanted unit.
+- A mismatch is the fault of no text, so its spot is the whole of the wanted unit. The exception is a
+  fact that isn't needed, whose spot is the whole of that fact.
+- A fact's number has to come first, apart from white space. So `(180.16 g)/mol` is bad syntax, as
+  `g/mol` is, and the spot is the whole fact.
+- A fifth fact is out of range whatever it says, once the two units and the first four facts are read.
+- With facts, the first of these is reported: a faulty text, two kinds of fraction, a level, facts that
+  don't fit in just one way, a fraction that no fact has the base for, and a factor out of range. So
+  `%` to `mL/L` with `28.01 g/mol` is refused since that fact isn't needed.
+- A way of using facts goes by the powers of the base quantities alone. So a fact that's a plain number
+  or a fraction never gives a converter, and two ways are ambiguous even if their factors are equal.
+- The fact that's said not to be needed comes from a way that leaves out as few as possible.
+- If no way fits, the message names each known quantity that would make one fit as one more fact.
 - A reading that's NaN or infinite stays so, and one that outgrows a double becomes infinite.
 - These are refused as out of range: a unit of size zero, parentheses more than 32 deep, a power
   outside 32 bits, an exact size of more than 4,096 bits, and a factor or an offset that a double
   can't hold with its full precision. A compound is worked out from the left, and has to stay in
-  range all the way.
+  range all the way. That holds within each fact, but between facts only the final factor has to be in
+  range.
