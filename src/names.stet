@@ -191,6 +191,23 @@ pub fn Names.read_step(self, text: [u8]) -> Unit fails Fault {
   @evaluate(grammar.parse(text))
 }
 
+// Reads a fact such as "180.16 g/mol", which is unit text that begins with a number.
+pub fn Names.read_fact(self, text: [u8]) -> Unit fails Fault {
+  claim if fails fault { fault.span.is_within(text.size) }
+
+  if tokens.split(text).first()?.kind is not some(:number(_)) {
+    whole = Span { start: 0, end: text.size }
+    fail Fault(:bad_syntax, whole, "a fact has to begin with a number, as in 180.16 g/mol")
+  }
+
+  formula = grammar.parse(text)
+  unit = @evaluate(formula)
+  if @doubt_about_scale(formula) is some(fault) { fail Fault { ..fault, message: level_advice } }
+  unit
+}
+
+const level_advice = "a fact can't be a level; for a difference, write Δ, as in 10 Δ°C"
+
 // As a compound, "0.1 °C" is a difference. But instruments often report a level in tenths.
 fn Names.doubt_about_scale(self, formula: Formula) -> Fault? {
   claim (result is not none)

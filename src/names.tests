@@ -56,3 +56,40 @@ test "the starter names are just those that README.md lists" {
   expect known.difference(listed).is_empty()
   expect listed.difference(known).is_empty()
 }
+
+// Returns the reason for refusing a fact, and the text at its spot.
+fn fact_refusal(text: Str) -> Text {
+  unit = starter.read_fact(text) catch fault {
+    return "{fault.reason} at {text[fault.span.start..fault.span.end]}"
+  }
+
+  expect unit == starter.read(text)
+  "accepted"
+}
+
+test fact_refusal {
+  "180.16 g/mol"     => "accepted"
+  " \u{a0}.5g"       => "accepted"
+  "1 mol/(180.16 g)" => "accepted"
+  "10"               => "accepted"
+  "10 Δ°C"           => "accepted"
+  "10 mV/°C"         => "accepted"
+  "1/(25 °C)"        => "accepted"
+  ""                 => "bad_syntax at "
+  "g/mol"            => "bad_syntax at g/mol"
+  "°C"               => "bad_syntax at °C"
+  "g*180.16/mol"     => "bad_syntax at g*180.16/mol"
+  "(180.16 g)/mol"   => "bad_syntax at (180.16 g)/mol"
+  "/2"               => "bad_syntax at /2"
+  "-5 g"             => "bad_syntax at -5 g"
+  "0 g/mol"          => "out_of_range at 0"
+  "180.16 g/mool"    => "unknown_unit at mool"
+  "5 g/100 mL"       => "ambiguous at mL"
+  "25 °C"            => "ambiguous at °C"
+}
+
+test "a fact can't be a level" {
+  expect starter.read_fact(each("25 °C", "298.15 K", "1*degF/2")) fails fault
+    and fault.reason is :ambiguous
+    and fault.message.starts_with("a fact can't be a level")
+}
