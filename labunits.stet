@@ -9,7 +9,7 @@ must only panic explicitly
 import ./src/converter { Conversion, Converter, measure_the_same, mix_level_and_difference }
 import ./src/explain { Typed, explain }
 import ./src/names { Names, Prefixes, marks_difference, new_name }
-import ./src/problem { Fault, Input, Problem, Span }
+import ./src/problem { Fault, Input, Problem, Span, fact_input, max_facts }
 import ./src/ratio { Ratio }
 import ./src/starter { starter }
 import ./src/unit { Unit }
@@ -81,8 +81,28 @@ export fn Registry.converter(self, from: [u8], to: [u8]) -> Converter fails Prob
   source = @read(:from, from)
   target = @read(:to, to)
   Converter.between(source, target) catch mismatch {
-    fault = explain(mismatch, Typed { text: from, unit: source }, Typed { text: to, unit: target })
-    fail fault.located(:to, to)
+    fail explain(mismatch, Typed { text: from, unit: source }, Typed { text: to, unit: target }, [])
+  }
+}
+
+// Does the same with up to four facts, such as "180.16 g/mol", each of which has to multiply or
+// divide once. They hold for this converter alone, and `use_of_fact` says how each was used.
+export fn Registry.converter_with_facts(self, from: [u8], to: [u8], facts: [[u8]]) -> Converter
+    fails Problem {
+  if facts.is_empty() { return @converter(from, to) }
+
+  source = @read(:from, from)
+  target = @read(:to, to)
+  units = @read_facts(facts)
+  Converter.through(source, target, units) catch mismatch {
+    var typed = List<Typed>()
+    for at, text in facts { typed.push(Typed { text, unit: units[at] }) }
+    fail explain(
+      mismatch,
+      Typed { text: from, unit: source },
+      Typed { text: to, unit: target },
+      typed,
+    )
   }
 }
 
@@ -190,6 +210,21 @@ fn Registry.add(edit self, typed: [u8], name: Str, unit: Unit, prefixes: Prefixe
     message = "{clash}\"{taken.spelling}\" {meaning}"
     fail Fault(:name_taken, Span { start: 0, end: typed.size }, message).located(:name, typed)
   }
+}
+
+fn Registry.read_facts(self, facts: [[u8]]) -> List<Unit> fails Problem {
+  var units = List<Unit>()
+  for at, text in facts {
+    if at >= max_facts {
+      whole = Span { start: 0, end: text.size }
+      fail Fault(:out_of_range, whole, "there can't be more than {max_facts} facts")
+        .located(:fifth_fact, text)
+    }
+
+    units.push(@names.read_fact(text) catch fault { fail fault.located(fact_input(at), text) })
+  }
+
+  units
 }
 
 fn Registry.read(self, input: Input, text: [u8]) -> Unit fails Problem {

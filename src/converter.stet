@@ -5,9 +5,10 @@ import ./fraction { Fraction, adds_back, distributes, equal_in_turn, equal_produ
 import ./fraction_kind { FractionKind }
 import ./ratio { Ratio }
 import ./unit { Role, Unit }
+import ./ways { FactUse, Misfit, Puzzle, Way }
 
 // Converts readings from one unit to another. It doesn't depend on the registry that made it.
-pub type Converter { factor: F64, offset: F64 }
+pub type Converter { factor: F64, offset: F64, way: Way }
 
 // A conversion before it's rounded.
 pub data Conversion { factor: Ratio, offset: Ratio }
@@ -17,6 +18,10 @@ pub type Mismatch =
   | different_fractions(FractionKind, FractionKind)
   | level_and_difference
   | too_far_apart
+  // The rest only arise with facts.
+  | level_with_facts
+  | misfit(Misfit)
+  | lacks_base_of(FractionKind)
 
 pub spec fn measure_the_same(a: Unit, b: Unit) -> Bool {
   every base: Base { a.dimension.power_of(base) == b.dimension.power_of(base) }
@@ -82,12 +87,57 @@ pub fn Converter.between(source: Unit, target: Unit) -> Converter fails Mismatch
   if source.clashing_kinds(target) is some((from, to)) { fail :different_fractions(from, to) }
   if not can_convert(source.role, target.role) { fail :level_and_difference }
 
-  exact = Conversion.between(source, target)
-  Converter {
-    factor: exact.factor.to_float() else fail :too_far_apart,
-    offset: exact.offset.to_float() else fail :too_far_apart,
-  }
+  Converter.rounded(Conversion.between(source, target), []) else fail :too_far_apart
 }
+
+// Returns the converter that multiplies or divides by each fact once.
+pub fn Converter.through(source: Unit, target: Unit, facts: [Unit]) -> Converter fails Mismatch {
+  if source.clashing_kinds(target) is some((from, to)) { fail :different_fractions(from, to) }
+  if source.role is :level(_) or target.role is :level(_) { fail :level_with_facts }
+
+  // This comes before the rule on one fraction, so that % and mL/L aren't called different things.
+  way = puzzle_of(source, target, facts).solve() catch misfit { fail :misfit(misfit) }
+  if unsupported_kind(source, target, facts) is some(kind) { fail :lacks_base_of(kind) }
+
+  exact = Conversion.through(source, target, facts, way)
+  Converter.rounded(exact, way) else fail :too_far_apart
+}
+
+pub fn puzzle_of(source: Unit, target: Unit, facts: [Unit]) -> Puzzle {
+  dimensions = facts.map(fact => fact.dimension)
+  Puzzle { source: source.dimension, target: target.dimension, facts: dimensions }
+}
+
+// Returns the kind of the one unit that's a fraction, if no fact has that kind's base. Otherwise a
+// density alone would turn mmol/mol into mg/L, as if it were mg/kg.
+pub fn unsupported_kind(source: Unit, target: Unit, facts: [Unit]) -> FractionKind? {
+  if source.fraction_kind is not none and target.fraction_kind is not none { return none }
+
+  kind = try (source.fraction_kind else target.fraction_kind)
+  if facts.any(fact => fact.dimension.power_of(kind.base) != 0) { none } else { kind }
+}
+
+// The size has no limit on the way, since that could be met in one order of the facts and not in
+// another.
+fn Conversion.through(source: Unit, target: Unit, facts: [Unit], way: Way) -> Conversion {
+  proved require way.size == facts.size
+
+  var size = source.size
+  for at, fact in facts {
+    if way[at] == :multiplied { size = size.times(fact.size) }
+    if way[at] == :divided { size = size.over(fact.size) }
+  }
+
+  Conversion { factor: size.over(target.size), offset: Ratio.of(0) }
+}
+
+fn Converter.rounded(exact: Conversion, take way: Way) -> Converter? {
+  Converter { factor: try exact.factor.to_float(), offset: try exact.offset.to_float(), way }
+}
+
+// Says whether the fact at a position, counted from 0, multiplied or divided. Returns none if there
+// was no such fact.
+export fn Converter.use_of_fact(self, at: Int) -> FactUse? { try @way.get(at) }
 
 // Converts one reading. NaN stays NaN, and a result that's too large for a double is infinite.
 export fn Converter.convert(self, reading: F64) -> F64 { reading * @factor + @offset }

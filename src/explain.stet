@@ -1,11 +1,13 @@
 // Says in a technician's words why one unit doesn't convert to another.
 
-import ./converter { Mismatch }
+import ./converter { Mismatch, puzzle_of, unsupported_kind }
 import ./dimension { Dimension }
-import ./problem { Fault, Span, printable }
+import ./fraction_kind { FractionKind }
+import ./problem { Fault, Problem, Span, fact_input, printable }
 import ./starter { starter }
 import ./tokens
 import ./unit { Unit }
+import ./ways { Way }
 
 // A unit, and the text that it was read from.
 pub data Typed { text: [u8], unit: read Unit }
@@ -60,15 +62,19 @@ fn quantity_name(dimension: Dimension) -> Text? {
   quantities.first_where(((_, known)) => known == dimension).map(((name, _)) => name)
 }
 
-// Neither text is wrong by itself, so the fault covers all of the target's.
-pub fn explain(mismatch: Mismatch, source: Typed, target: Typed) -> Fault {
+// No text is wrong by itself, so the spot is all of the target's, or of a fact that isn't needed.
+pub fn explain(mismatch: Mismatch, source: Typed, target: Typed, facts: [Typed]) -> Problem {
   whole = Span { start: 0, end: target.text.size }
   opening = "can't convert {source.shown()} to {target.shown()}"
-  match mismatch {
+  fault = match mismatch {
     :different_things => {
       contrast = "{source.measures()}, but {target.measures()}"
       link = missing_link(source.unit.dimension, target.unit.dimension)
-      Fault(:different_things, whole, "{opening}: {contrast}{link}{letter_hint(source, target)}")
+      Fault(
+        :different_things,
+        whole,
+        "{opening}: {contrast}{link}{letter_hint(source, target, facts)}",
+      )
     }
     :different_fractions(from, to) => {
       contrast = "{source.shown()} is a fraction by {from.word}, "
@@ -81,7 +87,31 @@ pub fn explain(mismatch: Mismatch, source: Typed, target: Typed) -> Fault {
     }
     :too_far_apart =>
       Fault(:out_of_range, whole, "{opening}: the conversion is outside the range of a double")
+    :level_with_facts => {
+      level = if source.unit.role is :level(_) { source.shown() } else { target.shown() }
+      rule = "{level} is a level, and with a fact neither unit can be one"
+      Fault(:level_and_difference, whole, "{opening}: {rule}; {difference_advice}")
+    }
+    :misfit(:several(one, other)) => {
+      choices = "you could {steps(one, facts)}, or else {steps(other, facts)}"
+      Fault(:ambiguous, whole, "{opening}: the facts fit in more than one way; {choices}")
+    }
+    :misfit(:unneeded(at)) => {
+      fact = facts[at]
+      message = "{opening}: the fact {fact.shown()} isn't needed"
+      return Fault(:fact_not_needed, Span { start: 0, end: fact.text.size }, message)
+        .located(fact_input(at), fact.text)
+    }
+    :misfit(:no_way) => {
+      contrast = "{source.measures()}, but {target.measures()}"
+      hints = remaining_gap(source, target, facts) + letter_hint(source, target, facts)
+      Fault(:different_things, whole, "{opening}: {contrast}; {hints}")
+    }
+    :lacks_base_of(kind) =>
+      Fault(:different_things, whole, "{opening}: {lack(kind, source, target)}")
   }
+
+  fault.located(:to, target.text)
 }
 
 const difference_advice = "a scale such as °C or K means a level by itself, and a difference after Δ or delta_, or in a compound unit"
@@ -91,8 +121,10 @@ fn Typed.shown(self) -> Text { printable(@text.trim()) }
 fn Typed.measures(self) -> Text {
   if @unit.dimension == Dimension.plain_number() { return "{@shown()} is a plain number" }
 
-  "{@shown()} measures {quantity_name(@unit.dimension) else @unit.dimension.formula()}"
+  "{@shown()} measures {described(@unit.dimension)}"
 }
+
+fn described(dimension: Dimension) -> Text { quantity_name(dimension) else dimension.formula() }
 
 fn Typed.stands_for(self) -> Text {
   if @unit.role is :level(_) { "{@shown()} is a level" } else { "{@shown()} is a difference" }
@@ -113,9 +145,43 @@ fn missing_link(source: Dimension, target: Dimension) -> Text {
   ""
 }
 
+// Says which familiar quantities would fit as one more fact, and what a fraction still lacks.
+fn remaining_gap(source: Typed, target: Typed, facts: [Typed]) -> Text {
+  units = facts.map(fact => copy fact.unit)
+  puzzle = puzzle_of(source.unit, target.unit, units)
+  names = quantities.filter(((_, extra)) => puzzle.would_fit_with(extra)).map(((name, _)) => name)
+  gap = if names.is_empty() {
+    "the facts don't lead from one to the other"
+  } else {
+    "with the facts, they still differ by a factor of {names.join(", or of ")}"
+  }
+
+  kind = unsupported_kind(source.unit, target.unit, units) else return gap
+  "{gap}; {lack(kind, source, target)}"
+}
+
+fn lack(kind: FractionKind, source: Typed, target: Typed) -> Text {
+  fraction = if source.unit.fraction_kind == kind { source.shown() } else { target.shown() }
+  base = described(Dimension.of(kind.base))
+  "{fraction} is a fraction by {kind.word}, and no fact has {base} in what it measures"
+}
+
+// Spells out a way that uses every fact, as in "multiply by 1.19 g/mL and divide by 36.46 g/mol".
+fn steps(way: Way, facts: [Typed]) -> Text {
+  var parts = List<Text>()
+  for at, fact in facts {
+    verb = if way[at] == :multiplied { "multiply" } else { "divide" }
+    parts.push("{verb} by {fact.shown()}")
+  }
+
+  parts.join(" and ")
+}
+
 // Someone who types C/min or "deg F" seldom means coulombs or farads.
-fn letter_hint(source: Typed, target: Typed) -> Text {
-  has_letter = has_bare_letter(source.text) or has_bare_letter(target.text)
+fn letter_hint(source: Typed, target: Typed, facts: [Typed]) -> Text {
+  has_letter = has_bare_letter(source.text)
+    or has_bare_letter(target.text)
+    or facts.any(fact => has_bare_letter(fact.text))
   if has_letter { "; for a temperature, write degC or degF" } else { "" }
 }
 

@@ -4,8 +4,9 @@ fn why(from: Str, to: Str) -> Text {
   source = starter.read(from) catch fault { return fault.message }
   target = starter.read(to) catch fault { return fault.message }
   _ = Converter.between(source, target) catch mismatch {
-    fault = explain(mismatch, Typed { text: from, unit: source }, Typed { text: to, unit: target })
-    return fault.message.trim_prefix("can't convert {from} to {to}: ")
+    problem =
+      explain(mismatch, Typed { text: from, unit: source }, Typed { text: to, unit: target }, [])
+    return problem.message.trim_prefix("can't convert {from} to {to}: ")
   }
 
   "accepted"

@@ -11,11 +11,36 @@ pub type Reason =
   | different_things  // The two units measure different things.
   // One unit is a level, such as °C, and the other a difference, such as Δ°C.
   | level_and_difference
-  | bad_name    // The name for a new unit isn't one that could be typed in a unit text.
-  | name_taken  // The name for a new unit, or a prefixed form of it, already means something.
+  | bad_name         // The name for a new unit isn't one that could be typed in a unit text.
+  | name_taken       // The name for a new unit, or a prefixed form of it, already means something.
+  | fact_not_needed  // The units only go together with a fact left out.
 
 // The argument of the call that's at fault.
-pub type Input = from | to | name | definition | zero
+pub type Input =
+  | from
+  | to
+  | name
+  | definition
+  | zero
+  // The facts are numbered in a row, so in C a fact's position is its input less `first_fact`.
+  | first_fact
+  | second_fact
+  | third_fact
+  | fourth_fact
+  | fifth_fact
+
+pub const max_facts = 4
+
+// The last position is that of the first fact too many.
+pub type FactPosition = Int where 0 <= it <= max_facts
+
+pub table fact_input(at: FactPosition) -> Input {
+  0 => :first_fact
+  1 => :second_fact
+  2 => :third_fact
+  3 => :fourth_fact
+  4 => :fifth_fact
+}
 
 // A part of a text, as offsets in bytes. The byte at `end` isn't included.
 pub data Span { start: Size, end: Size }
