@@ -161,6 +161,12 @@ fn try_everywhere(text: [u8]) -> Bool {
     if not is_well_formed(e, text.size) { return false }
   }
 
+  for fact in [concat([text]), concat(["2 ", text])] {
+    _ = lab.converter_with_facts("m", "m", [fact]) catch e {
+      if not is_well_formed(e, if e.input is :to { 1 } else { fact.size }) { return false }
+    }
+  }
+
   lab.define("lab_unit", text, :with_prefixes) catch e {
     if not is_well_formed(e, text.size) { return false }
   }

@@ -52,7 +52,7 @@ table Mistake    | lead: Str       | spot: Str     | trail: Str | reason: Reason
   huge_power     | "A^2147483647*" | "A"           | ""         | :out_of_range
 }
 
-type Place = from | to | definition | step | zero
+type Place = from | to | definition | step | zero | first_fact | last_fact
 
 // Returns the problem with `text` in that place, when every other argument is good.
 fn problem_with(text: [u8], place: Place) -> Problem? {
@@ -63,6 +63,10 @@ fn problem_with(text: [u8], place: Place) -> Problem? {
     :definition => lab.define("probe", text, :with_prefixes)
     :step => lab.define_scale("probe", text, "0 K")
     :zero => lab.define_scale("probe", "K", text)
+    :first_fact => { _ = lab.converter_with_facts("m", "g", [text]) }
+    :last_fact => {
+      _ = lab.converter_with_facts("m", "g", ["2 m", "3 s", "4 A", text])
+    }
   } catch problem {
     return problem
   }
@@ -75,13 +79,21 @@ table input_at(place: Place) -> Input {
   :to                  => :to
   :definition or :step => :definition
   :zero                => :zero
+  :first_fact          => :first_fact
+  :last_fact           => :fourth_fact
+}
+
+table opening_at(place: Place) -> Str {
+  :zero                     => "−20 "
+  :first_fact or :last_fact => "20 * "
+  else                      => ""
 }
 
 type Factors = List<(Good, Join, Bool)> where it.size <= 5
 
 // Returns good text to go on each side of a factor. Each Bool opens a "(" around that factor.
 fn surroundings(earlier: Factors, later: Factors, place: Place) -> (Text, Text) {
-  var before = if place is :zero { "−20 " } else { "" }, after = ""
+  var before = Text(opening_at(place)), after = ""
   for (good, join, opens) in earlier {
     before.add("{good.text}{join.text}{if opens { "(" } else { "" }}")
     if opens {
