@@ -15,6 +15,18 @@ compile acquire
 dist/acquire | diff hosts/c/session.txt -
 test "$(dist/acquire psi mbar 1 14.5)" = "68.94757 999.7398 mbar"
 
-code=0
-dist/acquire mbar mL/min 1 > /dev/null || code=$?
-test "$code" = 1
+test "$(dist/acquire mg/dL mmol/L --fact '180.16 g/mol' 90)" = "divided by 180.16 g/mol
+4.99556 mmol/L"
+test "$(dist/acquire ppm mg/m^3 --fact '28.01 g/mol' --fact '24.45 L/mol' 50)" = "multiplied by 28.01 g/mol
+divided by 24.45 L/mol
+57.28016 mg/m^3"
+
+exit_code() {
+  code=0
+  dist/acquire "$@" > /dev/null 2>&1 || code=$?
+  echo "$code"
+}
+
+test "$(exit_code mbar mL/min 1)" = 1
+test "$(exit_code m ft --fact 10 1)" = 1
+test "$(exit_code m ft 1 --fact)" = 2

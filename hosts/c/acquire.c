@@ -1,7 +1,7 @@
 // A small acquisition program, whose instruments are simulated.
 //
-//     acquire                       runs a sample session
-//     acquire FROM TO [READING...]  converts readings of your own
+//     acquire                                        runs a sample session
+//     acquire FROM TO [--fact FACT]... [READING...]  converts readings of your own
 
 #include "labunits.h"
 
@@ -38,15 +38,25 @@ static bool define_lab_units(labunits_Registry *lab) {
                                                    bytes("14.696 psi")));
 }
 
+static void log_facts(const labunits_Converter *converter, labunits_BytesSlice facts) {
+  for (size_t i = 0; i < facts.size; i++) {
+    labunits_FactUse use = labunits_Converter_use_of_fact(converter, i).value;
+    printf("%s by %.*s\n", use == labunits_FactUse_multiplied ? "multiplied" : "divided",
+           (int)facts.data[i].size, (const char *)facts.data[i].data);
+  }
+}
+
 // Sets up a channel, and logs one batch of its readings. Returns false if its units are refused.
 static bool log_batch(const labunits_Registry *lab, const char *from, const char *to,
-                      double *readings, size_t count) {
-  labunits_ConverterOrProblem made = labunits_Registry_converter(lab, bytes(from), bytes(to));
+                      labunits_BytesSlice facts, double *readings, size_t count) {
+  labunits_ConverterOrProblem made =
+      labunits_Registry_converter_with_facts(lab, bytes(from), bytes(to), facts);
   if (made.kind == labunits_ConverterOrProblem_failed) {
     report(&made.failed);
     return false;
   }
 
+  log_facts(&made.ok, facts);
   labunits_Converter_convert_all(&made.ok, (labunits_MutableF64Slice){readings, count});
   labunits_drop_Converter(&made.ok);
 
@@ -75,28 +85,40 @@ static void run_sample_session(const labunits_Registry *lab) {
     for (int i = 0; i < 4; i++) batch[i] = channels[c].typical * (1 + 0.002 * sin(2.0 * i));
 
     printf("%s, in %s: ", channels[c].name, channels[c].from);
-    log_batch(lab, channels[c].from, channels[c].to, batch, 4);
+    log_batch(lab, channels[c].from, channels[c].to, (labunits_BytesSlice){NULL, 0}, batch, 4);
   }
+}
+
+static int show_usage(void) {
+  fputs("usage: acquire [FROM TO [--fact FACT]... [READING...]]\n", stderr);
+  return 2;
 }
 
 // Returns the program's exit code.
 static int convert_arguments(const labunits_Registry *lab, int count, char **arguments) {
-  if (count < 2) {
-    fputs("usage: acquire [FROM TO [READING...]]\n", stderr);
-    return 2;
-  }
+  if (count < 2) return show_usage();
 
+  labunits_Bytes facts[count];
   double readings[count];
+  size_t fact_count = 0, reading_count = 0;
   for (int i = 2; i < count; i++) {
+    // A fact needs a flag, since one such as 10 looks like a reading.
+    if (strcmp(arguments[i], "--fact") == 0) {
+      if (++i == count) return show_usage();
+      facts[fact_count++] = bytes(arguments[i]);
+      continue;
+    }
+
     char *end;
-    readings[i - 2] = strtod(arguments[i], &end);
+    readings[reading_count++] = strtod(arguments[i], &end);
     if (end == arguments[i] || *end) {
       fprintf(stderr, "%s isn't a number\n", arguments[i]);
       return 2;
     }
   }
 
-  return log_batch(lab, arguments[0], arguments[1], readings, count - 2) ? 0 : 1;
+  labunits_BytesSlice given = {facts, fact_count};
+  return log_batch(lab, arguments[0], arguments[1], given, readings, reading_count) ? 0 : 1;
 }
 
 int main(int argc, char **argv) {

@@ -63,12 +63,53 @@ static void latin_1_is_a_problem_and_not_a_crash(const labunits_Registry *lab) {
   labunits_drop_Problem(&problem);
 }
 
+static labunits_ConverterOrProblem with_facts(const labunits_Registry *lab, const char *from,
+                                              const char *to, size_t count, const char *texts[]) {
+  labunits_Bytes facts[count];
+  for (size_t i = 0; i < count; i++) facts[i] = bytes(texts[i]);
+  return labunits_Registry_converter_with_facts(lab, bytes(from), bytes(to),
+                                                (labunits_BytesSlice){facts, count});
+}
+
+static bool was_used(const labunits_Converter *converter, int at, labunits_FactUse expected) {
+  labunits_FactUseOrNone use = labunits_Converter_use_of_fact(converter, at);
+  return use.is_some && use.value == expected;
+}
+
+static void a_converter_says_how_it_used_its_facts(const labunits_Registry *lab) {
+  labunits_ConverterOrProblem made =
+      with_facts(lab, "%", "mol/L", 2, (const char *[]){"1.19 g/mL", "36.46 g/mol"});
+  CHECK(made.kind == labunits_ConverterOrProblem_ok);
+  CHECK(near(labunits_Converter_convert(&made.ok, 37), 0.37 * 1190 / 36.46));
+  CHECK(was_used(&made.ok, 0, labunits_FactUse_multiplied));
+  CHECK(was_used(&made.ok, 1, labunits_FactUse_divided));
+  CHECK(!labunits_Converter_use_of_fact(&made.ok, 2).is_some);
+  labunits_drop_Converter(&made.ok);
+}
+
+static void a_problem_says_which_fact_is_at_fault(const labunits_Registry *lab) {
+  for (int at = 0; at < 5; at++) {
+    const char *facts[] = {"1 g", "2 m", "3 s", "4 A", "5 mol"};
+    facts[at] = "1 \xb5L";
+    labunits_ConverterOrProblem made = with_facts(lab, "g", "m", 5, facts);
+    CHECK(made.kind == labunits_ConverterOrProblem_failed);
+    CHECK(made.failed.input - labunits_Input_first_fact == at);
+    CHECK(made.failed.reason == (at < 4 ? labunits_Reason_not_utf8 : labunits_Reason_out_of_range));
+    labunits_drop_Problem(&made.failed);
+  }
+}
+
 static void *set_up_channels(void *lab) {
   for (int round = 0; round < 200; round++) {
     labunits_Converter converter = accepted(lab, "ft/s", "in/min");
     CHECK(labunits_Converter_convert(&converter, round) == round * 720.0);
     labunits_drop_Converter(&converter);
     a_problem_points_at_the_spot(lab);
+    a_converter_says_how_it_used_its_facts(lab);
+
+    // No thread's facts reach another converter.
+    labunits_Problem problem = refused(lab, "%", "mol/L");
+    labunits_drop_Problem(&problem);
   }
   return NULL;
 }
@@ -114,6 +155,34 @@ static void *read_huge_texts(void *lab) {
   expect_refusal(lab, repeated("9", 1000000, "m"), labunits_Reason_out_of_range);
   expect_refusal(lab, repeated("in*", 300000, "m"), labunits_Reason_out_of_range);
   expect_refusal(lab, repeated("µ", 500000, "m"), labunits_Reason_unknown_unit);
+  return NULL;
+}
+
+static void *read_huge_facts(void *lab) {
+  char *fact = repeated("12*(in/ft)*", 100000, "km");
+  const char *facts[] = {fact, fact, fact, fact};
+  labunits_ConverterOrProblem made = with_facts(lab, "m", "km^5", 4, facts);
+  CHECK(made.kind == labunits_ConverterOrProblem_ok);
+  CHECK(labunits_Converter_convert(&made.ok, 2000) == 2);
+  labunits_drop_Converter(&made.ok);
+
+  made = with_facts(lab, "m", "g", 4, facts);
+  CHECK(made.kind == labunits_ConverterOrProblem_failed);
+  CHECK(made.failed.reason == labunits_Reason_different_things);
+  labunits_drop_Problem(&made.failed);
+  free(fact);
+  return NULL;
+}
+
+// Every size is near the limit and none cancels, so the exact factor is six times as long as one.
+static void *work_with_longest_facts(void *lab) {
+  const char *facts[] = {"3^2584*m/(5^1764)", "7^1459*m/(11^1183)", "13^1106*m/(17^1001)",
+                         "19^964*m/(23^905)"};
+  labunits_ConverterOrProblem made =
+      with_facts(lab, "m*(29^843)/(31^826)", "m^5*(37^786)/(41^764)", 4, facts);
+  CHECK(made.kind == labunits_ConverterOrProblem_ok);
+  CHECK(labunits_Converter_convert(&made.ok, 1) == 132.6019768783089);
+  labunits_drop_Converter(&made.ok);
   return NULL;
 }
 
@@ -219,10 +288,13 @@ int main(void) {
   labunits_Registry_new(&lab);
   a_problem_points_at_the_spot(&lab);
   latin_1_is_a_problem_and_not_a_crash(&lab);
+  a_problem_says_which_fact_is_at_fault(&lab);
   threads_can_share_a_registry(&lab);
   on_a_small_stack(read_deepest_text, &lab);
   on_a_small_stack(work_with_longest_numbers, &lab);
+  on_a_small_stack(work_with_longest_facts, &lab);
   on_a_small_stack(read_huge_texts, &lab);
+  on_a_small_stack(read_huge_facts, &lab);
   a_large_batch_is_converted_to_its_end(&lab);
   a_lab_can_have_many_units(&lab);
   a_refused_scale_blames_its_argument_and_leaves_the_name_free(&lab);
