@@ -6,13 +6,17 @@
 // A panic would abort the calling program.
 must only panic explicitly
 
-import ./src/converter { Conversion, Converter, measure_the_same, mix_level_and_difference }
+import ./src/converter {
+  Conversion, Converter, are_different_fractions, lack_a_base, measure_the_same,
+  mix_level_and_difference, puzzle_of,
+}
 import ./src/explain { Typed, explain }
 import ./src/names { Names, Prefixes, marks_difference, new_name }
 import ./src/problem { Fault, Input, Problem, Span, fact_input, max_facts }
 import ./src/ratio { Ratio }
 import ./src/starter { starter }
 import ./src/unit { Unit }
+import ./src/ways { Way }
 
 // The units that a lab knows.
 //
@@ -89,6 +93,70 @@ export fn Registry.converter(self, from: [u8], to: [u8]) -> Converter fails Prob
 // divide once. They hold for this converter alone, and `use_of_fact` says how each was used.
 export fn Registry.converter_with_facts(self, from: [u8], to: [u8], facts: [[u8]]) -> Converter
     fails Problem {
+  claim terminates
+  claim never panics except ["deep recursion", ratio.divided_exactly, Ratio.to_float]
+
+  // With no facts, it answers as `converter` does.
+  claim if facts.is_empty() and @converter(from, to) returns plain {
+    succeeds and identical(result, plain)
+  }
+
+  claim if facts.is_empty() and @converter(from, to) fails plain {
+    fails problem and problem == plain
+  }
+
+  // No fact lets a level in or out, or lets one kind of fraction become another.
+  claim if succeeds and not facts.is_empty() {
+    @names.read(from).role is not :level(_)
+      and @names.read(to).role is not :level(_)
+      and not are_different_fractions(@names.read(from), @names.read(to))
+      and not lack_a_base(@names.read(from), @names.read(to), @read_facts(facts))
+  }
+
+  // Every fact is used once, in the only way that fits, and the exact factor is rounded once.
+  claim if succeeds and not facts.is_empty() {
+    puzzle_of(@names.read(from), @names.read(to), @read_facts(facts)).is_solved_only_by(result.way)
+      and result.is_rounded_from(
+        Conversion.through(@names.read(from), @names.read(to), @read_facts(facts), result.way)
+      )
+  }
+
+  // Texts that can be read are refused only for a reason that's true of them.
+  claim if not facts.is_empty()
+      and @names.read(from) returns a
+      and @names.read(to) returns b
+      and @read_facts(facts) returns units
+      and fails problem {
+    match problem.reason {
+      :level_and_difference => a.role is :level(_) or b.role is :level(_)
+      :different_things => are_different_fractions(a, b)
+        or lack_a_base(a, b, units)
+        or puzzle_of(a, b, units).has_misfit(:no_way)
+      :ambiguous => any one: Way {
+        any other: Way { puzzle_of(a, b, units).has_misfit(:several(one, other)) }
+      }
+      :fact_not_needed => problem.input.fact_position() is some(at)
+        and puzzle_of(a, b, units).has_misfit(:unneeded(at))
+      :out_of_range => any way: Way {
+        puzzle_of(a, b, units).is_solved_only_by(way)
+          and not Conversion.through(a, b, units, way).fits_doubles()
+      }
+      else => false
+    }
+  }
+
+  // The first text that's refused is blamed for its own fault.
+  claim if @names.read(from) fails fault { fails problem and problem.reports(fault, :from) }
+  claim if @names.read(from) succeeds and @names.read(to) fails fault {
+    fails problem and problem.reports(fault, :to)
+  }
+
+  claim if @names.read(from) succeeds
+      and @names.read(to) succeeds
+      and @read_facts(facts) fails first {
+    fails problem and problem == first
+  }
+
   if facts.is_empty() { return @converter(from, to) }
 
   source = @read(:from, from)
@@ -213,6 +281,24 @@ fn Registry.add(edit self, typed: [u8], name: Str, unit: Unit, prefixes: Prefixe
 }
 
 fn Registry.read_facts(self, facts: [[u8]]) -> List<Unit> fails Problem {
+  claim succeeds
+    == (facts.size <= max_facts and every text in facts { @names.read_fact(text) succeeds })
+  claim if succeeds {
+    result.size == facts.size
+      and every at, text in facts { identical(result[at], @names.read_fact(text)) }
+  }
+
+  claim if fails problem {
+    any at, text in facts {
+      (every earlier in facts[..at] { @names.read_fact(earlier) succeeds })
+        and if at < max_facts {
+          @names.read_fact(text) fails fault and problem.reports(fault, fact_input(at))
+        } else {
+          problem.reason is :out_of_range and problem.input is :fifth_fact
+        }
+    }
+  }
+
   var units = List<Unit>()
   for at, text in facts {
     if at >= max_facts {

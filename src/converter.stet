@@ -1,14 +1,16 @@
 // Decides whether one unit converts to another, and converts readings if it does.
 
 import ./dimension { Base }
-import ./fraction { Fraction, adds_back, distributes, equal_in_turn, equal_products, equal_sums }
+import ./fraction {
+  Fraction, adds_back, distributes, equal_in_turn, equal_products, equal_sums, whole,
+}
 import ./fraction_kind { FractionKind }
 import ./ratio { Ratio }
 import ./unit { Role, Unit }
 import ./ways { FactUse, Misfit, Puzzle, Way }
 
 // Converts readings from one unit to another. It doesn't depend on the registry that made it.
-pub type Converter { factor: F64, offset: F64, way: Way }
+pub type Converter { factor: F64, offset: F64, pub readonly way: Way }
 
 // A conversion before it's rounded.
 pub data Conversion { factor: Ratio, offset: Ratio }
@@ -43,6 +45,35 @@ pub spec fn Conversion.fits_doubles(self) -> Bool {
 pub spec fn Converter.is_rounded_from(self, exact: Conversion) -> Bool {
   identical(exact.factor.to_float(), some(@factor))
     and identical(exact.offset.to_float(), some(@offset))
+}
+
+pub spec fn are_different_fractions(a: Unit, b: Unit) -> Bool {
+  a.fraction_kind is some(kind) and b.fraction_kind is some(other) and kind != other
+}
+
+// Whether just one of the units is a fraction, and no fact has a power of its base.
+pub spec fn lack_a_base(a: Unit, b: Unit, facts: [Unit]) -> Bool {
+  match (a.fraction_kind, b.fraction_kind) {
+    (some(kind), none) | (none, some(kind)) => every fact in facts {
+      fact.dimension.power_of(kind.base) == 0
+    }
+    else => false
+  }
+}
+
+// What `start` comes to when it's multiplied or divided by each fact, as `way` says.
+spec fn size_after(start: Fraction, facts: [Unit], way: [FactUse?]) -> Fraction {
+  last = facts.last() else return start
+  use = way.get(facts.size - 1) else return start
+  size_after(start, facts[..facts.size - 1], way).times(factor_by(last, use))
+}
+
+spec fn factor_by(fact: Unit, use: FactUse?) -> Fraction {
+  match use {
+    some(:multiplied) => fact.size.value()
+    some(:divided) => fact.size.value().inverse()
+    none => whole(1)
+  }
 }
 
 pub fn Conversion.between(source: Unit, target: Unit) -> Conversion {
@@ -82,6 +113,7 @@ pub fn Converter.between(source: Unit, target: Unit) -> Converter fails Mismatch
   }
 
   claim if succeeds { result.is_rounded_from(Conversion.between(source, target)) }
+  claim if fails mismatch { mismatch is not :misfit(_) }
 
   if source.dimension != target.dimension { fail :different_things }
   if source.clashing_kinds(target) is some((from, to)) { fail :different_fractions(from, to) }
@@ -92,6 +124,32 @@ pub fn Converter.between(source: Unit, target: Unit) -> Converter fails Mismatch
 
 // Returns the converter that multiplies or divides by each fact once.
 pub fn Converter.through(source: Unit, target: Unit, facts: [Unit]) -> Converter fails Mismatch {
+  spec puzzle = puzzle_of(source, target, facts)
+  spec has_level = source.role is :level(_) or target.role is :level(_)
+
+  claim if succeeds {
+    not are_different_fractions(source, target)
+      and not has_level
+      and not lack_a_base(source, target, facts)
+      and puzzle.is_solved_only_by(result.way)
+      and result.is_rounded_from(Conversion.through(source, target, facts, result.way))
+  }
+
+  // Each refusal is true.
+  claim if fails mismatch {
+    match mismatch {
+      :different_fractions(_, _) => are_different_fractions(source, target)
+      :level_with_facts => has_level
+      :misfit(misfit) => puzzle.has_misfit(misfit)
+      :lacks_base_of(_) => lack_a_base(source, target, facts)
+      :too_far_apart => any way: Way {
+        puzzle.is_solved_only_by(way)
+          and not Conversion.through(source, target, facts, way).fits_doubles()
+      }
+      :different_things | :level_and_difference => false
+    }
+  }
+
   if source.clashing_kinds(target) is some((from, to)) { fail :different_fractions(from, to) }
   if source.role is :level(_) or target.role is :level(_) { fail :level_with_facts }
 
@@ -104,6 +162,10 @@ pub fn Converter.through(source: Unit, target: Unit, facts: [Unit]) -> Converter
 }
 
 pub fn puzzle_of(source: Unit, target: Unit, facts: [Unit]) -> Puzzle {
+  claim identical(result.source, source.dimension) and identical(result.target, target.dimension)
+  claim result.facts.size == facts.size
+    and every at, fact in facts { identical(result.facts[at], fact.dimension) }
+
   dimensions = facts.map(fact => fact.dimension)
   Puzzle { source: source.dimension, target: target.dimension, facts: dimensions }
 }
@@ -111,6 +173,8 @@ pub fn puzzle_of(source: Unit, target: Unit, facts: [Unit]) -> Puzzle {
 // Returns the kind of the one unit that's a fraction, if no fact has that kind's base. Otherwise a
 // density alone would turn mmol/mol into mg/L, as if it were mg/kg.
 pub fn unsupported_kind(source: Unit, target: Unit, facts: [Unit]) -> FractionKind? {
+  claim (result is not none) == lack_a_base(source, target, facts)
+
   if source.fraction_kind is not none and target.fraction_kind is not none { return none }
 
   kind = try (source.fraction_kind else target.fraction_kind)
@@ -119,13 +183,31 @@ pub fn unsupported_kind(source: Unit, target: Unit, facts: [Unit]) -> FractionKi
 
 // The size has no limit on the way, since that could be met in one order of the facts and not in
 // another.
-fn Conversion.through(source: Unit, target: Unit, facts: [Unit], way: Way) -> Conversion {
+pub fn Conversion.through(source: Unit, target: Unit, facts: [Unit], way: Way) -> Conversion {
   proved require way.size == facts.size
+
+  // One of the source's steps, with each fact applied once, is `factor` of the target's.
+  claim result.factor.value()
+    .times(target.size.value())
+    .equals(size_after(source.size.value(), facts, way))
+  claim result.offset.is_zero()
 
   var size = source.size
   for at, fact in facts {
-    if way[at] == :multiplied { size = size.times(fact.size) }
-    if way[at] == :divided { size = size.over(fact.size) }
+    invariant size.value().equals(size_after(source.size.value(), facts[..at], way))
+
+    spec before = size.value()
+    spec exact = size_after(source.size.value(), facts[..at], way)
+    spec step = factor_by(fact, way[at])
+    factor = match way[at] {
+      some(:multiplied) => fact.size
+      some(:divided) => fact.size.inverse() else never
+      none => Ratio.of(1)
+    }
+
+    size = size.times(factor)
+    proof equal_products(before, exact, factor.value(), step)
+    proof equal_in_turn(size.value(), before.times(factor.value()), exact.times(step))
   }
 
   Conversion { factor: size.over(target.size), offset: Ratio.of(0) }
@@ -137,7 +219,11 @@ fn Converter.rounded(exact: Conversion, take way: Way) -> Converter? {
 
 // Says whether the fact at a position, counted from 0, multiplied or divided. Returns none if there
 // was no such fact.
-export fn Converter.use_of_fact(self, at: Int) -> FactUse? { try @way.get(at) }
+export fn Converter.use_of_fact(self, at: Int) -> FactUse? {
+  claim result == if 0 <= at < @way.size { @way[at] } else { none }
+
+  try @way.get(at)
+}
 
 // Converts one reading. NaN stays NaN, and a result that's too large for a double is infinite.
 export fn Converter.convert(self, reading: F64) -> F64 { reading * @factor + @offset }

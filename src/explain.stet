@@ -3,7 +3,7 @@
 import ./converter { Mismatch, puzzle_of, unsupported_kind }
 import ./dimension { Dimension }
 import ./fraction_kind { FractionKind }
-import ./problem { Fault, Problem, Span, fact_input, printable }
+import ./problem { Fault, Problem, Span, fact_input, max_facts, printable }
 import ./starter { starter }
 import ./tokens
 import ./unit { Unit }
@@ -64,6 +64,23 @@ fn quantity_name(dimension: Dimension) -> Text? {
 
 // No text is wrong by itself, so the spot is all of the target's, or of a fact that isn't needed.
 pub fn explain(mismatch: Mismatch, source: Typed, target: Typed, facts: [Typed]) -> Problem {
+  proved require facts.size <= max_facts
+  proved require match mismatch {
+    :misfit(:several(one, other)) => one.size == facts.size and other.size == facts.size
+    :misfit(:unneeded(at)) => at < facts.size
+    else => true
+  }
+
+  claim result.input == if mismatch is :misfit(:unneeded(at)) { fact_input(at) } else { :to }
+  claim result.reason == match mismatch {
+    :different_things | :different_fractions(_, _) | :misfit(:no_way) | :lacks_base_of(_) =>
+      :different_things
+    :level_and_difference | :level_with_facts => :level_and_difference
+    :too_far_apart => :out_of_range
+    :misfit(:several(_, _)) => :ambiguous
+    :misfit(:unneeded(_)) => :fact_not_needed
+  }
+
   whole = Span { start: 0, end: target.text.size }
   opening = "can't convert {source.shown()} to {target.shown()}"
   fault = match mismatch {
@@ -168,6 +185,8 @@ fn lack(kind: FractionKind, source: Typed, target: Typed) -> Text {
 
 // Spells out a way that uses every fact, as in "multiply by 1.19 g/mL and divide by 36.46 g/mol".
 fn steps(way: Way, facts: [Typed]) -> Text {
+  proved require way.size == facts.size
+
   var parts = List<Text>()
   for at, fact in facts {
     verb = if way[at] == :multiplied { "multiply" } else { "divide" }

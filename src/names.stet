@@ -195,6 +195,13 @@ pub fn Names.read_step(self, text: [u8]) -> Unit fails Fault {
 pub fn Names.read_fact(self, text: [u8]) -> Unit fails Fault {
   claim if fails fault { fault.span.is_within(text.size) }
 
+  // It's accepted just if it's unit text that begins with a number, and means what that does.
+  claim succeeds
+    == (@read(text) succeeds
+      and tokens.split(text) returns all
+      and all.first()?.kind is some(:number(_)))
+  claim if succeeds { identical(result, @read(text)) }
+
   if tokens.split(text).first()?.kind is not some(:number(_)) {
     whole = Span { start: 0, end: text.size }
     fail Fault(:bad_syntax, whole, "a fact has to begin with a number, as in 180.16 g/mol")

@@ -42,6 +42,19 @@ pub table fact_input(at: FactPosition) -> Input {
   4 => :fifth_fact
 }
 
+pub spec fn Input.fact_position(self) -> FactPosition? {
+  match self {
+    :first_fact => 0
+    :second_fact => 1
+    :third_fact => 2
+    :fourth_fact => 3
+    :fifth_fact => 4
+    else => none
+  }
+}
+
+claim every at: FactPosition { fact_input(at).fact_position() == at }
+
 // A part of a text, as offsets in bytes. The byte at `end` isn't included.
 pub data Span { start: Size, end: Size }
 
