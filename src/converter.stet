@@ -207,7 +207,6 @@ pub fn Conversion.through(source: Unit, target: Unit, facts: [Unit], way: Way) -
 
     size = size.times(factor)
     proof equal_products(before, exact, factor.value(), step)
-    proof equal_in_turn(size.value(), before.times(factor.value()), exact.times(step))
   }
 
   Conversion { factor: size.over(target.size), offset: Ratio.of(0) }

@@ -105,7 +105,6 @@ fn all_ways(count: Size, uses_allowed: [FactUse?]) -> List<Way> {
 
   var ways: List<Way> = [[]]
   for size in 0..count {
-    invariant every way in ways { way.size == size and is_made_of(way, uses_allowed) }
     invariant every way: Way {
       if way.size == size and is_made_of(way, uses_allowed) { ways.has(way) }
     }
@@ -159,7 +158,6 @@ fn Puzzle.power_after(self, way: Way, base: Base) -> i128 {
   var power = i128(@source.power_of(base))
   for at, fact in @facts {
     invariant power == @source.power_of(base) + range_list(0, at).sum(i => @change_by(way, i, base))
-    invariant power.abs() <= (at + 1) * (1 << 31)
 
     power += i128(fact.power_of(base)) * exponent_of(way[at])
   }
