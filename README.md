@@ -8,6 +8,7 @@ and returns either a converter for batches of readings or a plain explanation of
     out/acquire                   # a sample session, with simulated instruments
     out/acquire psi mbar 1 14.5   # 68.94757 999.7398 mbar
     out/acquire g/L mM            # ... they differ by a factor of molar mass
+    out/acquire mg/dL mmol/L --fact '180.16 g/mol' 90   # ... 4.99556 mmol/L
 
 ## Calling it
 
@@ -50,6 +51,49 @@ A lab adds its own units to a registry, as hosts/c/acquire.c does:
 | `labunits_Registry_define_base` | `cell` | a new kind of thing, which converts to nothing else |
 | `labunits_Registry_define_scale` | `psig` is `psi` from `14.696 psi` | a scale with an offset |
 
+## Facts
+
+Units that measure different things can be converted through up to four facts, such as a molar mass or
+a density. A fact is unit text that begins with a number, such as `180.16 g/mol`, or `1 glucose` with a
+lab's unit. Facts hold for that converter alone, and their order doesn't matter.
+
+```c
+labunits_Bytes facts[] = {bytes("180.16 g/mol")};
+labunits_ConverterOrProblem made = labunits_Registry_converter_with_facts(
+    &lab, bytes("mg/dL"), bytes("mmol/L"), (labunits_BytesSlice){facts, 1});
+if (made.kind == labunits_ConverterOrProblem_ok) {
+  double glucose = labunits_Converter_convert(&made.ok, 90);                // 4.99556
+  labunits_FactUse use = labunits_Converter_use_of_fact(&made.ok, 0).value;  // labunits_FactUse_divided
+  labunits_drop_Converter(&made.ok);
+} else {
+  labunits_drop_Problem(&made.failed);
+}
+```
+
+A gas in `ppm` needs its molar mass, and the molar volume of the air:
+
+    $ out/acquire ppm mg/m^3 --fact '28.01 g/mol' --fact '24.45 L/mol' 50
+    multiplied by 28.01 g/mol
+    divided by 24.45 L/mol
+    57.28016 mg/m^3
+
+Each fact either multiplies or divides, once, and there has to be just one way to do that which leads
+from the first unit to the second. With no facts, the answer is that of `labunits_Registry_converter`.
+
+| If | The reason is |
+|-|-|
+| A fact has no number first | `bad_syntax` |
+| A fact is a level, such as `25 °C` | `ambiguous` |
+| There's a fifth fact | `out_of_range` |
+| Either unit is a level, such as `°C` or `K`. `Δ°C` is fine | `level_and_difference` |
+| Several ways fit | `ambiguous` |
+| A way only fits with a fact left out | `fact_not_needed` |
+| No way fits, or the units are two kinds of fraction | `different_things` |
+| Just one unit is a fraction, and no fact has its base: mass, length for a volume, or amount of substance | `different_things` |
+
+If a fact is at fault, the problem's `input` is one of `labunits_Input_first_fact` to
+`labunits_Input_fifth_fact`, which are numbered in a row.
+
 ## Unit text
 
 | To | Write |
@@ -80,6 +124,7 @@ Case matters. Text with two readings is refused, such as `J/kg*K`, `mg/100 mL`, 
   to and from all three. To have the kind checked, define a name for it, such as `ppmv` for `uL/L`.
 - Units side by side multiply, so a remark with no parentheses is taken for a factor. `ppm mg/kg` is
   a millionth of `ppm`.
+- Nothing checks that a fact is true, or whether a density is the sample's or the solute's.
 - Torque and energy aren't told apart, so `N*m` converts to `J`.
 
 ## What's proved
@@ -94,20 +139,28 @@ The proofs about meaning start from the names, numbers and powers that a text wa
 - **Fractions.** A compound is a fraction by mass, volume or amount just if its names put that both
   above and below the line, or it's a name for such a fraction, or its inverse, with only numbers
   beside it. A definition, a prefix and Δ keep the kind, and a scale has its step's.
-- **Mismatches.** Two units get no converter if they measure different things, as two kinds of
-  fraction do, or if one is a level and the other a difference, and the reason says which. No chain
-  of converters leads from being at a temperature to a change in one, whatever a lab defines.
+- **Mismatches.** Without facts, two units get no converter if they measure different things, as two
+  kinds of fraction do, or if one is a level and the other a difference, and the reason says which. No
+  chain of converters leads from being at a temperature to a change in one, whatever a lab defines and
+  whatever facts it gives.
 - **Conversions.** Any other two units get a converter just if their exact factor and offset are each
   zero or within a double's normal range. With those exact numbers, a converted reading stands for
   just what the reading did, and the converter holds those two numbers rounded. The rounding is only
   tested.
+- **Facts.** A fact is accepted just if it's unit text that begins with a number, and it means what
+  that text does. A converter uses each fact once, in the only way that fits, and reports that way. It
+  holds the exact factor rounded once, and no offset. With a fact, there's no converter for a level,
+  for two kinds of fraction, or for one fraction whose base no fact has. Texts that can be read are
+  refused only for a reason that's true of them, and a fact that's said not to be needed is left out
+  of a way that fits. With no facts, both calls give the same answer.
 - **Batches.** Each reading is converted once, just as it would be by itself.
 - **Definitions.** If its texts are accepted, a definition is refused only when one of its spellings
   is taken. Otherwise the name gets that unit, base or scale, its prefixed forms exist just if they
   were asked for (except an ambiguous one, such as `kcal`), and no other name is added. A scale has
   the step's size, and reads 0 at the given zero. No known name changes its meaning, and a refused
   definition changes nothing.
-- **Errors.** A text that can't be read is blamed on its own argument, at a spot inside it.
+- **Errors.** A text that can't be read is blamed on its own argument, at a spot inside it. Of the
+  two units and the facts, the first such text is reported. A fifth fact counts as one.
 - **Safety.** Every call that reads text comes to an end. It can't abort, except at the three checks
   below, or by running out of memory or stack. Parentheses need no more stack however deep they go.
   That long numbers fit in the header's stack is only tested.
@@ -131,6 +184,9 @@ registry. They are proved, and the same header lists them as proved under each `
   are written in many ways, and each is converted to each.
 - That a new base converts to nothing else, and that a scale with a fitting zero is accepted. A plain
   model of a lab's definitions checks those, with all of their other effects.
+- That the order of the facts changes neither whether there's a converter nor any bit of its factor.
+  Generated facts are tried in every order, against a plain model.
+- The spot of a refusal that involves facts, and the two ways or the missing quantity in its message.
 - When a single unit is refused as out of range, for its size, its powers or its nesting.
 - That the factor and the offset are rounded to the nearest double, and the multiplication and the
   addition that then convert a reading.

@@ -89,8 +89,9 @@ export fn Registry.converter(self, from: [u8], to: [u8]) -> Converter fails Prob
   }
 }
 
-// Does the same with up to four facts, such as "180.16 g/mol", each of which has to multiply or
-// divide once. They hold for this converter alone, and `use_of_fact` says how each was used.
+// Returns a converter through up to four facts, such as "180.16 g/mol", each of which has to
+// multiply or divide once. They hold for this converter alone, and `use_of_fact` says how each was
+// used.
 export fn Registry.converter_with_facts(self, from: [u8], to: [u8], facts: [[u8]]) -> Converter
     fails Problem {
   claim terminates
