@@ -1,21 +1,24 @@
 # Notes
 
 ## Open questions
-- **Is the fact `1/(25 °C)` a level?** Here it's a difference, as it is in unit text, since it can't be
-  told from a coefficient such as `0.04/°C`. Only a number times a scale, such as `25 °C`, is refused.
+- **Should `K` invert to `1/K`, as for an Arrhenius plot?** Here it's refused by rule 2, since `K` is a
+  level and `1/K` a difference. Otherwise inverting twice would lead from `K` to `ΔK`.
+- **Should `psig` invert to `1/psi`, by way of the absolute pressure?** Here it's refused, since a
+  reading of zero then wouldn't give infinity, and the scale's offset would get into the inverse.
 
 ## Rules that must always hold
-1. **Different things convert only through my facts.** If two units measure different things, and the
-   facts that I gave for that converter don't lead from one to the other, I get an explanation and no
-   converter. If they measure the same thing, I'm not told that they don't. A fraction by mass, by
-   volume or by amount never converts straight to one of the other two, whatever my lab calls it and
-   whatever facts I give.
+1. **Different things convert only through my facts, or to the inverse that I ask for.** If two units
+   measure different things, and the facts that I gave for that converter don't lead from one to the
+   other, I get an explanation and no converter. If they measure the same thing, I'm not told that they
+   don't. When I ask for the inverse, it's the wanted unit and one over the first that have to measure
+   the same thing. A fraction by mass, by volume or by amount never converts straight to one of the
+   other two, whatever my lab calls it and whatever facts I give, and nor does its inverse.
 2. **Warming by ten degrees is never being at ten degrees.** A level on a scale never converts to
    or from a difference, and a scale's offset never gets into a compound unit. A number times a
    scale, such as `0.1 °C`, is never taken for a difference unless I write Δ, or give it as a scale's
-   step. No fact lets being at a temperature become a change in one.
+   step. No fact or inverse lets being at a temperature become a change in one.
 3. **My readings come out right.** Each one in a batch is converted once, with only a double's
-   rounding.
+   rounding, and just as it would be by itself. That holds for inverted readings too.
 4. **Nothing is guessed.** Text that's unknown, or could be read in two ways, is refused, and the
    error points at the spot.
 5. **My own units never change the others.** A name that worked before a definition means the same
@@ -25,6 +28,7 @@
    get no converter.
 8. **The order of my facts doesn't matter.** It never changes whether I get a converter, or its
    numbers.
+9. **A reading is only inverted when I ask for that.**
 
 ## Other rules
 - Units measure the same thing if their powers of the base quantities agree, unless they're different
@@ -67,6 +71,8 @@
   fact that isn't needed, whose spot is the whole of that fact.
 - A fact's number has to come first, apart from white space. So `(180.16 g)/mol` is bad syntax, as
   `g/mol` is, and the spot is the whole fact.
+- A scale in a compound fact is a difference, as it is in unit text, so `1/(25 °C)` is `0.04/°C`. Only
+  a number times a scale, such as `25 °C`, is refused as a level.
 - A fifth fact is out of range whatever it says, once the two units and the first four facts are read.
 - With facts, the first of these is reported: a faulty text, two kinds of fraction, a level, facts that
   don't fit in just one way, a fraction that no fact has the base for, and a factor out of range. So
@@ -75,7 +81,16 @@
   or a fraction never gives a converter, and two ways are ambiguous even if their factors are equal.
 - The fact that's said not to be needed comes from a way that leaves out as few as possible.
 - If no way fits, the message names each known quantity that would make one fit as one more fact.
-- A reading that's NaN or infinite stays so, and one that outgrows a double becomes infinite.
+- For an inverse, each power of a base quantity in the wanted unit has to be the opposite of the
+  first's. So `psi` to `mbar` has the reason `different_things`, though its message says that both
+  measure pressure. Plain ratios are each other's inverses, so 50 `%` inverts to 200 `%`.
+- An inverse is refused as a level and a difference if either unit is a scale with an offset, or if
+  one is a level and the other a difference. A lab's scale whose zero is 0 inverts to and from an
+  ordinary unit, or another such scale.
+- For an inverse, the first of these is reported: a faulty text, powers that aren't opposite, two kinds
+  of fraction, a level, and a factor out of range.
+- A reading that's NaN stays so, and one that outgrows a double becomes infinite. An infinite one stays
+  so too, unless it's inverted. Then it gives zero, zero gives infinity, and each keeps its sign.
 - These are refused as out of range: a unit of size zero, parentheses more than 32 deep, a power
   outside 32 bits, an exact size of more than 4,096 bits, and a factor or an offset that a double
   can't hold with its full precision. A compound is worked out from the left, and has to stay in
