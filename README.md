@@ -125,6 +125,8 @@ Case matters. Text with two readings is refused, such as `J/kg*K`, `mg/100 mL`, 
 - Units side by side multiply, so a remark with no parentheses is taken for a factor. `ppm mg/kg` is
   a millionth of `ppm`.
 - Nothing checks that a fact is true, or whether a density is the sample's or the solute's.
+- A scale in a compound is a difference in a fact too. So the fact `1 atm/(25 °C)` is accepted, but
+  gives a wrong number for a gas at room temperature. Write `1 atm/(298.15 K)`.
 - Torque and energy aren't told apart, so `N*m` converts to `J`.
 
 ## What's proved

@@ -59,6 +59,14 @@ test "a fact can be a lab's unit, and holds for its converter alone" {
   expect lab.converter_with_facts("mg/dL", "mmol/L", []) fails e and e.reason is :different_things
 }
 
+test "a scale in a compound fact is a difference, even where a gas's temperature was meant" {
+  gas_constant = "8.314 J/(mol*K)"
+  expect convert(1.0, "ppm", "umol/m^3", [each("1 atm/(25 °C)", "1 atm/(25 ΔK)"), gas_constant])
+    == "487.49097907 multiplied divided"
+  expect convert(1.0, "ppm", "umol/m^3", ["1 atm/(298.15 K)", gas_constant])
+    == "40.87631889 multiplied divided"
+}
+
 test refusal {
   "%", "mol/L", ["36.46 g/mol"]                    => "different_things in to at 0..5"
   "mg/dL", "mmol/L", ["180.16 g/mol", "1.03 g/mL"] => "fact_not_needed in second_fact at 0..9"
