@@ -175,6 +175,16 @@ export fn Registry.converter_with_facts(self, from: [u8], to: [u8], facts: [[u8]
   }
 }
 
+// Returns a converter that gives one over each reading, as from "MΩ·cm" to "µS/cm". The wanted unit
+// has to measure one over what the first does.
+export fn Registry.inverse_converter(self, from: [u8], to: [u8]) -> Converter fails Problem {
+  source = @read(:from, from)
+  target = @read(:to, to)
+  Converter.to_inverse(source, target) catch mismatch {
+    fail explain(mismatch, Typed { text: from, unit: source }, Typed { text: to, unit: target }, [])
+  }
+}
+
 // Defines a unit in terms of known ones, as "drop" is "0.05 mL". A name can be defined only once.
 export fn Registry.define(edit self, name: [u8], definition: [u8], prefixes: Prefixes)
     fails Problem {

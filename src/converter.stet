@@ -10,16 +10,20 @@ import ./unit { Role, Unit }
 import ./ways { FactUse, Misfit, Puzzle, Way }
 
 // Converts readings from one unit to another. It doesn't depend on the registry that made it.
-pub type Converter { factor: F64, offset: F64, pub readonly way: Way }
+pub type Converter { factor: F64, offset: F64, pub readonly inverts: Bool, pub readonly way: Way }
 
-// A conversion before it's rounded.
-pub data Conversion { factor: Ratio, offset: Ratio }
+// A conversion before it's rounded. One that inverts divides its factor by the reading, and has no
+// offset.
+pub data Conversion { factor: Ratio, offset: Ratio, inverts: Bool = false }
 
 pub type Mismatch =
   | different_things
   | different_fractions(FractionKind, FractionKind)
   | level_and_difference
   | too_far_apart
+  // These two only arise for an inverse.
+  | not_inverses
+  | offset_in_inverse
   // The rest only arise with facts.
   | level_with_facts
   | misfit(Misfit)
@@ -35,6 +39,8 @@ pub spec fn mix_level_and_difference(a: Unit, b: Unit) -> Bool {
 }
 
 pub spec fn Conversion.applied_to(self, reading: Fraction) -> Fraction {
+  if @inverts { return reading.inverse().times(@factor.value()) }
+
   reading.times(@factor.value()).plus(@offset.value())
 }
 
@@ -45,6 +51,7 @@ pub spec fn Conversion.fits_doubles(self) -> Bool {
 pub spec fn Converter.is_rounded_from(self, exact: Conversion) -> Bool {
   identical(exact.factor.to_float(), some(@factor))
     and identical(exact.offset.to_float(), some(@offset))
+    and @inverts == exact.inverts
 }
 
 pub spec fn are_different_fractions(a: Unit, b: Unit) -> Bool {
@@ -122,6 +129,23 @@ pub fn Converter.between(source: Unit, target: Unit) -> Converter fails Mismatch
   Converter.rounded(Conversion.between(source, target), []) else fail :too_far_apart
 }
 
+pub fn Conversion.to_inverse(source: Unit, target: Unit) -> Conversion {
+  factor = Ratio.of(1).over(source.size.times(target.size))
+  Conversion { factor, offset: Ratio.of(0), inverts: true }
+}
+
+// Returns the converter that gives one over each reading.
+pub fn Converter.to_inverse(source: Unit, target: Unit) -> Converter fails Mismatch {
+  if not source.dimension.is_inverse_of(target.dimension) { fail :not_inverses }
+  if source.clashing_kinds(target) is some((from, to)) { fail :different_fractions(from, to) }
+  if source.has_offset() or target.has_offset() { fail :offset_in_inverse }
+
+  // Otherwise K would invert to 1/K, and that to ΔK.
+  if not can_convert(source.role, target.role) { fail :level_and_difference }
+
+  Converter.rounded(Conversion.to_inverse(source, target), []) else fail :too_far_apart
+}
+
 // Returns the converter that multiplies or divides by each fact once.
 pub fn Converter.through(source: Unit, target: Unit, facts: [Unit]) -> Converter fails Mismatch {
   spec puzzle = puzzle_of(source, target, facts)
@@ -146,7 +170,7 @@ pub fn Converter.through(source: Unit, target: Unit, facts: [Unit]) -> Converter
         puzzle.is_solved_only_by(way)
           and not Conversion.through(source, target, facts, way).fits_doubles()
       }
-      :different_things | :level_and_difference => false
+      :different_things | :level_and_difference | :not_inverses | :offset_in_inverse => false
     }
   }
 
@@ -213,7 +237,12 @@ pub fn Conversion.through(source: Unit, target: Unit, facts: [Unit], way: Way) -
 }
 
 fn Converter.rounded(exact: Conversion, take way: Way) -> Converter? {
-  Converter { factor: try exact.factor.to_float(), offset: try exact.offset.to_float(), way }
+  Converter {
+    factor: try exact.factor.to_float(),
+    offset: try exact.offset.to_float(),
+    inverts: exact.inverts,
+    way,
+  }
 }
 
 // Says whether the fact at a position, counted from 0, multiplied or divided. Returns none if there
@@ -224,8 +253,12 @@ export fn Converter.use_of_fact(self, at: Int) -> FactUse? {
   try @way.get(at)
 }
 
-// Converts one reading. NaN stays NaN, and a result that's too large for a double is infinite.
-export fn Converter.convert(self, reading: F64) -> F64 { reading * @factor + @offset }
+// Converts one reading. NaN stays NaN, and a result that's too large for a double is infinite. The
+// inverse of zero is infinity, that of infinity is zero, and each keeps its sign.
+export fn Converter.convert(self, reading: F64) -> F64 {
+  // An inverse doesn't add its offset of 0, which would turn -0 into 0.
+  if @inverts { @factor / reading } else { reading * @factor + @offset }
+}
 
 // Converts a batch of readings in place.
 export simd fn Converter.convert_all(self, edit readings: [F64]) {

@@ -57,6 +57,10 @@ pub fn Dimension.times(self, other: Dimension, exponent: i32) -> Dimension? {
   Dimension { powers }
 }
 
+pub fn Dimension.is_inverse_of(self, other: Dimension) -> Bool {
+  @times(other, 1) == Dimension.plain_number()
+}
+
 // Returns a formula such as "mass/(length*time^2)", or "1" for a plain number.
 pub fn Dimension.formula(self) -> Text {
   var above = List<Text>(), below = List<Text>()

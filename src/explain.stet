@@ -73,9 +73,9 @@ pub fn explain(mismatch: Mismatch, source: Typed, target: Typed, facts: [Typed])
 
   claim result.input == if mismatch is :misfit(:unneeded(at)) { fact_input(at) } else { :to }
   claim result.reason == match mismatch {
-    :different_things | :different_fractions(_, _) | :misfit(:no_way) | :lacks_base_of(_) =>
-      :different_things
-    :level_and_difference | :level_with_facts => :level_and_difference
+    :different_things | :different_fractions(_, _) | :not_inverses => :different_things
+    :misfit(:no_way) | :lacks_base_of(_) => :different_things
+    :level_and_difference | :offset_in_inverse | :level_with_facts => :level_and_difference
     :too_far_apart => :out_of_range
     :misfit(:several(_, _)) => :ambiguous
     :misfit(:unneeded(_)) => :fact_not_needed
@@ -104,6 +104,17 @@ pub fn explain(mismatch: Mismatch, source: Typed, target: Typed, facts: [Typed])
     }
     :too_far_apart =>
       Fault(:out_of_range, whole, "{opening}: the conversion is outside the range of a double")
+    :not_inverses => {
+      contrast =
+        "{source.measures()}, and {target.measures()}, " + "so one isn't the inverse of the other"
+      Fault(:different_things, whole, "{opening}: {contrast}{letter_hint(source, target, facts)}")
+    }
+    :offset_in_inverse => {
+      scale = if source.unit.has_offset() { source.shown() } else { target.shown() }
+      rule = "{scale} is a level on a scale with an offset, "
+        + "and for an inverse neither unit can be one"
+      Fault(:level_and_difference, whole, "{opening}: {rule}")
+    }
     :level_with_facts => {
       level = if source.unit.role is :level(_) { source.shown() } else { target.shown() }
       rule = "{level} is a level, and with a fact neither unit can be one"
@@ -151,7 +162,7 @@ fn Typed.stands_for(self) -> Text {
 fn missing_link(source: Dimension, target: Dimension) -> Text {
   plain = Dimension.plain_number()
   if source == plain or target == plain { return "" }
-  if source.times(target, 1) == plain { return "; one is the inverse of the other" }
+  if source.is_inverse_of(target) { return "; one is the inverse of the other" }
 
   for quotient in [source.times(target, -1), target.times(source, -1)] {
     if quotient is some(link) and quantity_name(link) is some(name) {

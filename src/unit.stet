@@ -84,6 +84,9 @@ pub fn Unit.zero(self) -> Ratio {
   if @role is :level(zero) { zero } else { Ratio.of(0) }
 }
 
+// Whether it's a scale, such as °C, on which a reading of 0 isn't nothing.
+pub fn Unit.has_offset(self) -> Bool { @role is :level(zero) and not zero.is_zero() }
+
 // Returns what a reading is in the base units.
 pub fn Unit.in_bases(self, reading: Ratio) -> Ratio {
   claim result.value().equals(@meaning_of(reading.value()))

@@ -1,0 +1,142 @@
+// Converts to the inverse, by the cases that the lab gave and some at their edges.
+
+import ../labunits { Registry }
+
+fn new_lab() -> Registry {
+  var lab = Registry.new()
+  lab.define("drop", "0.05 mL", :without_prefixes)
+  lab.define("ppmv", "uL/L", :without_prefixes)
+  lab.define_base("cell", :with_prefixes)
+  lab.define_scale("psig", "psi", "14.696 psi")
+  lab.define_scale("psia", "psi", "0 psi")
+  lab
+}
+
+fn invert(reading: F64, from: Str, to: Str) -> F64 {
+  new_lab().inverse_converter(from, to).convert(reading)
+}
+
+fn refusal(from: Str, to: Str) -> Text {
+  _ = new_lab().inverse_converter(from, to) catch e {
+    return "{e.reason} in {e.input} at {e.span.start}..{e.span.end}"
+  }
+
+  "accepted"
+}
+
+fn why(from: Str, to: Str) -> Text {
+  _ = new_lab().inverse_converter(from, to) catch e {
+    return e.message.trim_prefix("can't convert {from} to {to}: ")
+  }
+
+  "accepted"
+}
+
+test "the lab's long numbers are right to their ten digits" {
+  expect invert(18.2, "MΩ·cm", "µS/cm").to_fixed(11) == "0.05494505495"
+  expect invert(0.055, "µS/cm", "MΩ·cm").to_fixed(8) == "18.18181818"
+  expect invert(1650.0, "cm⁻¹", "µm").to_fixed(9) == "6.060606061"
+  expect invert(8.0, "L/(100 km)", "mi/gal_us").to_fixed(8) == "29.40182292"
+}
+
+test "its short ones are exact" {
+  expect invert(500.0, "nm", "cm⁻¹") == 20_000.0
+  expect invert(120.0, "rpm", "s/rev") == 0.5
+  expect invert(3.0, "s/drop", "mL/min") == 1.0
+  expect invert(1.5, "s/drop", "mL/min") == 2.0
+}
+
+test "so are those for counts, ratios, differences and a scale with no offset" {
+  expect invert(2.0, "Mcell/mL", "pL/cell") == 500.0
+  expect invert(50.0, "%", "%") == 200.0
+  expect invert(4.0, "g/kg", "g/g") == 250.0
+  expect invert(2.0, "°C/min", "s/K") == 30.0
+  expect invert(4.0, "Δ°C", "1/K") == 0.25
+  expect invert(4.0, "psia", "1/psi") == 0.25
+  expect invert(1.0, "1e400 s", "1e-399 Hz") == 0.1
+}
+
+// Unlike `==`, this tells -0 from 0, and takes NaN for NaN.
+fn bits_of(readings: [F64]) -> List<u64> { readings.map(reading => reading.bits()) }
+
+test "zero and infinity change places and keep their signs, alone or in a batch" {
+  converter = Registry.new().inverse_converter("ms", "Hz")
+  infinity = F64.infinity()
+  readings: List<F64> = [20.0, 0.5, -4.0, 0.0, infinity, F64.nan(), -0.0, -infinity]
+  expected = bits_of([50.0, 2000.0, -250.0, infinity, 0.0, F64.nan(), -infinity, -0.0])
+  var batch = copy readings
+  converter.convert_all(edit batch)
+  expect bits_of(batch) == expected
+  expect bits_of(readings.map(reading => converter.convert(reading))) == expected
+}
+
+test "a reading is inverted even if one over it wouldn't fit a double" {
+  tiny = F64.smallest_normal() / 1024.0
+  expect invert(tiny, "2^40 s", "Hz") == F64(1).ldexp(992)
+  expect invert(F64.max_value(), "1e-300 s", "Hz") == 1e300 / F64.max_value()
+  expect invert(-tiny, "s", "Hz") == -F64.infinity()
+}
+
+test "nothing is inverted unless that's asked for" {
+  lab = Registry.new()
+  _ = lab.inverse_converter("ms", "Hz")
+  expect lab.converter("ms", "Hz") fails e and e.reason is :different_things
+  expect lab.converter_with_facts("ms", "Hz", []) fails e and e.reason is :different_things
+  expect lab.converter("%", "%").convert(50.0) == 50.0
+  expect lab.converter_with_facts("ms", "Hz", ["2 s^-2"]).convert(500.0) == 1.0
+}
+
+test "an inverse uses no facts" {
+  expect Registry.new().inverse_converter("ms", "Hz").use_of_fact(0) is none
+}
+
+test refusal {
+  "psi", "mbar"                    => "different_things in to at 0..4"
+  "MΩ", "µS/cm"                    => "different_things in to at 0..6"
+  "rpm", "s"                       => "different_things in to at 0..1"
+  "cell/mL", " mL "                => "different_things in to at 0..4"
+  "°C", "°F"                       => "different_things in to at 0..3"
+  "s^2147483647", "s^-2147483647"  => "accepted"
+  "s^-2147483648", "s^-2147483648" => "different_things in to at 0..13"
+  "g/kg", "L/mL"                   => "different_things in to at 0..4"
+  "ppmv", "kg/g"                   => "different_things in to at 0..4"
+  "ppmv", "1/ppmv"                 => "accepted"
+  "ms", "Hzz"                      => "unknown_unit in to at 0..3"
+  "mss", "Hzz"                     => "unknown_unit in from at 0..3"
+  "°C", "1/Kk"                     => "unknown_unit in to at 2..4"
+  "0.1 °C", "1/K"                  => "ambiguous in from at 4..7"
+  "1e-200 s", "1e-200 Hz"          => "out_of_range in to at 0..9"
+  "1e200 s", "1e200 Hz"            => "out_of_range in to at 0..8"
+  "1e-308 s", "Hz"                 => "accepted"
+  "1e308 s", "Hz"                  => "out_of_range in to at 0..2"
+}
+
+test "no inverse leads to or from being at a temperature, or a scale with an offset" {
+  for (level, inverse) in [
+    ("°C", "1/°C"),
+    ("°F", "K⁻¹"),
+    ("K", "1/K"),
+    ("mK", "1000/ΔK"),
+    ("psig", "1/psi"),
+    ("psig", "1/psig"),
+    ("psia", "1/psia"),
+  ] {
+    expect refusal(level, inverse) == "level_and_difference in to at 0..{inverse.size}"
+    expect refusal(inverse, level) == "level_and_difference in to at 0..{level.size}"
+  }
+}
+
+test "a mismatch says that one isn't the inverse of the other" {
+  verdict = "so one isn't the inverse of the other"
+  expect why("psi", "mbar") == "psi measures pressure, and mbar measures pressure, {verdict}"
+  expect why("MΩ", "µS/cm") == "MΩ measures resistance, and µS/cm measures conductivity, {verdict}"
+  expect why("rpm", "s") == "rpm measures rotational speed, and s measures time, {verdict}"
+  expect why("C/min", "s/K").ends_with("{verdict}; for a temperature, write degC or degF")
+}
+
+test "other refusals name what's in the way" {
+  expect why("g/kg", "L/mL") == "g/kg is a fraction by mass, but L/mL is a fraction by volume"
+  expect why("psig", "1/psi").starts_with("psig is a level on a scale with an offset")
+  expect why("1/K", "°C").starts_with("°C is a level on a scale with an offset")
+  expect why("K", "1/K").starts_with("K is a level, but 1/K is a difference")
+}
