@@ -56,6 +56,15 @@ test "so are those for counts, ratios, differences and a scale with no offset" {
   expect invert(1.0, "1e400 s", "1e-399 Hz") == 0.1
 }
 
+// Each is the double nearest to the factor, which was worked out separately with exact fractions.
+test "the factor is rounded only once" {
+  expect invert(1.0, "L/(100 km)", "mi/gal_us") == 235.21458333333334
+  expect invert(1.0, "psi", "1/Torr") == 0.019336774704622958
+  expect invert(1.0, "in", "ft⁻¹") == 12.0
+  expect invert(1.0, "0.1 s", "0.1 Hz") == 100.0
+  expect invert(1.0, "lb/ft^3", "mL/g") == 62.42796057614461
+}
+
 // Unlike `==`, this tells -0 from 0, and takes NaN for NaN.
 fn bits_of(readings: [F64]) -> List<u64> { readings.map(reading => reading.bits()) }
 
@@ -68,6 +77,13 @@ test "zero and infinity change places and keep their signs, alone or in a batch"
   converter.convert_all(edit batch)
   expect bits_of(batch) == expected
   expect bits_of(readings.map(reading => converter.convert(reading))) == expected
+}
+
+test "any batch is inverted like its readings, one by one" (readings: List<F64>) {
+  converter = Registry.new().inverse_converter("L/(100 km)", "mi/gal_us")
+  var batch = copy readings
+  converter.convert_all(edit batch)
+  expect bits_of(batch) == bits_of(readings.map(reading => converter.convert(reading)))
 }
 
 test "a reading is inverted even if one over it wouldn't fit a double" {

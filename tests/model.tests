@@ -116,6 +116,60 @@ test "compound units agree with the model" (
   expect agrees(lab, source, bases, F64(reading)) and agrees(lab, bases, source, F64(reading))
 }
 
+// The model's only levels are temperatures, and one over a temperature is always a difference.
+fn agrees_on_inverse(lab: Registry, source: Model, target: Model, reading: F64) -> Bool {
+  kinds_differ = source.is_fraction() and target.is_fraction() and source.above != target.above
+  is_inverse = source.powers.map(power => -power) == target.powers and not kinds_differ
+  has_level = source.zero is not none or target.zero is not none
+  converter = lab.inverse_converter(source.text, target.text) catch e {
+    return if is_inverse {
+      has_level and e.reason is :level_and_difference
+    } else {
+      e.reason is :different_things
+    }
+  }
+
+  expected = 1.0 / (reading * source.size) / target.size
+  inverted = converter.convert(reading)
+  is_right = inverted == expected or (inverted / expected - 1.0).abs() <= 1e-13
+  is_inverse and not has_level and is_right
+}
+
+test "each unit, its inverse and its ratio to itself invert to the others as the model does" {
+  lab = Registry.new()
+  var units = List<Model>()
+  for unit in Known.all {
+    units.extend([model(unit, []), model(unit, [:raise(-1)]), model(unit, [:over(unit)])])
+  }
+
+  for a in units {
+    for b in units { expect agrees_on_inverse(lab, a, b, -37.5) }
+  }
+}
+
+test "compound units invert as the model does" (
+  a: Known,
+  a_steps: Steps,
+  b: Known,
+  b_steps: Steps,
+  reading: i16,
+) {
+  lab = Registry.new()
+  source = model(a, a_steps)
+  [kg, m, s, k] = source.powers
+  bases = Model {
+    text: "kg^{-kg} m^{-m} s^{-s} K^{-k}",
+    size: 1.0,
+    powers: [-kg, -m, -s, -k],
+    zero: none,
+  }
+
+  for other in [model(b, b_steps), model(a, a_steps + [:raise(-1)]), bases] {
+    expect agrees_on_inverse(lab, source, other, F64(reading))
+    expect agrees_on_inverse(lab, other, source, F64(reading))
+  }
+}
+
 const pieces: List<Text> = [
   "m",
   "°C",
@@ -158,6 +212,10 @@ fn try_everywhere(text: [u8]) -> Bool {
   }
 
   _ = lab.converter("m", text) catch e {
+    if not is_well_formed(e, text.size) { return false }
+  }
+
+  _ = lab.inverse_converter(text, text) catch e {
     if not is_well_formed(e, text.size) { return false }
   }
 

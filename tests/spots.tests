@@ -52,7 +52,16 @@ table Mistake    | lead: Str       | spot: Str     | trail: Str | reason: Reason
   huge_power     | "A^2147483647*" | "A"           | ""         | :out_of_range
 }
 
-type Place = from | to | definition | step | zero | first_fact | last_fact
+type Place =
+  | from
+  | to
+  | definition
+  | step
+  | zero
+  | first_fact
+  | last_fact
+  | inverse_from
+  | inverse_to
 
 // Returns the problem with `text` in that place, when every other argument is good.
 fn problem_with(text: [u8], place: Place) -> Problem? {
@@ -60,6 +69,8 @@ fn problem_with(text: [u8], place: Place) -> Problem? {
   match place {
     :from => { _ = lab.converter(text, "m") }
     :to => { _ = lab.converter("m", text) }
+    :inverse_from => { _ = lab.inverse_converter(text, "m") }
+    :inverse_to => { _ = lab.inverse_converter("m", text) }
     :definition => lab.define("probe", text, :with_prefixes)
     :step => lab.define_scale("probe", text, "0 K")
     :zero => lab.define_scale("probe", "K", text)
@@ -75,12 +86,12 @@ fn problem_with(text: [u8], place: Place) -> Problem? {
 }
 
 table input_at(place: Place) -> Input {
-  :from                => :from
-  :to                  => :to
-  :definition or :step => :definition
-  :zero                => :zero
-  :first_fact          => :first_fact
-  :last_fact           => :fourth_fact
+  :from or :inverse_from => :from
+  :to or :inverse_to     => :to
+  :definition or :step   => :definition
+  :zero                  => :zero
+  :first_fact            => :first_fact
+  :last_fact             => :fourth_fact
 }
 
 table opening_at(place: Place) -> Str {
