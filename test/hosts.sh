@@ -21,6 +21,10 @@ test "$(dist/acquire ppm mg/m^3 --fact '28.01 g/mol' --fact '24.45 L/mol' 50)" =
 divided by 24.45 L/mol
 57.28016 mg/m^3"
 
+test "$(dist/acquire ms Hz --inverse 20 0.5)" = "50 2000 Hz"
+test "$(dist/acquire 'MΩ·cm' 'µS/cm' --inverse 18.2)" = "0.05494505 µS/cm"
+test "$(dist/acquire s/drop mL/min 3 --inverse -1.5)" = "1 -2 mL/min"
+
 exit_code() {
   code=0
   dist/acquire "$@" > /dev/null 2>&1 || code=$?
@@ -30,3 +34,9 @@ exit_code() {
 test "$(exit_code mbar mL/min 1)" = 1
 test "$(exit_code m ft --fact 10 1)" = 1
 test "$(exit_code m ft 1 --fact)" = 2
+test "$(exit_code ms Hz 20 0.5)" = 1
+test "$(exit_code ms Hz --inverse 20 0.5)" = 0
+test "$(exit_code psi mbar --inverse 1)" = 1
+test "$(exit_code ms Hz --inverse --fact '2 s^-2' 20)" = 2
+test "$(exit_code ms Hz --fact '2 s^-2' 20 --inverse)" = 2
+dist/acquire ms Hz --inverse --fact '2 s^-2' 20 2>&1 | grep -q '^usage: .*--inverse'

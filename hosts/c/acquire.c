@@ -2,6 +2,7 @@
 //
 //     acquire                                        runs a sample session
 //     acquire FROM TO [--fact FACT]... [READING...]  converts readings of your own
+//     acquire FROM TO --inverse [READING...]         converts them to their inverses
 
 #include "labunits.h"
 
@@ -47,10 +48,11 @@ static void log_facts(const labunits_Converter *converter, labunits_BytesSlice f
 }
 
 // Sets up a channel, and logs one batch of its readings. Returns false if its units are refused.
-static bool log_batch(const labunits_Registry *lab, const char *from, const char *to,
+static bool log_batch(const labunits_Registry *lab, const char *from, const char *to, bool inverse,
                       labunits_BytesSlice facts, double *readings, size_t count) {
   labunits_ConverterOrProblem made =
-      labunits_Registry_converter_with_facts(lab, bytes(from), bytes(to), facts);
+      inverse ? labunits_Registry_inverse_converter(lab, bytes(from), bytes(to))
+              : labunits_Registry_converter_with_facts(lab, bytes(from), bytes(to), facts);
   if (made.kind == labunits_ConverterOrProblem_failed) {
     report(&made.failed);
     return false;
@@ -85,12 +87,12 @@ static void run_sample_session(const labunits_Registry *lab) {
     for (int i = 0; i < 4; i++) batch[i] = channels[c].typical * (1 + 0.002 * sin(2.0 * i));
 
     printf("%s, in %s: ", channels[c].name, channels[c].from);
-    log_batch(lab, channels[c].from, channels[c].to, (labunits_BytesSlice){NULL, 0}, batch, 4);
+    log_batch(lab, channels[c].from, channels[c].to, false, (labunits_BytesSlice){NULL, 0}, batch, 4);
   }
 }
 
 static int show_usage(void) {
-  fputs("usage: acquire [FROM TO [--fact FACT]... [READING...]]\n", stderr);
+  fputs("usage: acquire [FROM TO [--inverse | [--fact FACT]...] [READING...]]\n", stderr);
   return 2;
 }
 
@@ -101,7 +103,13 @@ static int convert_arguments(const labunits_Registry *lab, int count, char **arg
   labunits_Bytes facts[count];
   double readings[count];
   size_t fact_count = 0, reading_count = 0;
+  bool inverse = false;
   for (int i = 2; i < count; i++) {
+    if (strcmp(arguments[i], "--inverse") == 0) {
+      inverse = true;
+      continue;
+    }
+
     // A fact needs a flag, since one such as 10 looks like a reading.
     if (strcmp(arguments[i], "--fact") == 0) {
       if (++i == count) return show_usage();
@@ -117,8 +125,11 @@ static int convert_arguments(const labunits_Registry *lab, int count, char **arg
     }
   }
 
+  if (inverse && fact_count > 0) return show_usage();
+
+  const char *from = arguments[0], *to = arguments[1];
   labunits_BytesSlice given = {facts, fact_count};
-  return log_batch(lab, arguments[0], arguments[1], given, readings, reading_count) ? 0 : 1;
+  return log_batch(lab, from, to, inverse, given, readings, reading_count) ? 0 : 1;
 }
 
 int main(int argc, char **argv) {

@@ -2,6 +2,7 @@
 
 #include "labunits.h"
 
+#include <float.h>
 #include <math.h>
 #include <pthread.h>
 #include <stdio.h>
@@ -99,6 +100,32 @@ static void a_problem_says_which_fact_is_at_fault(const labunits_Registry *lab) 
   }
 }
 
+static labunits_Converter inverse(const labunits_Registry *lab, const char *from, const char *to) {
+  labunits_ConverterOrProblem made =
+      labunits_Registry_inverse_converter(lab, bytes(from), bytes(to));
+  CHECK(made.kind == labunits_ConverterOrProblem_ok);
+  return made.ok;
+}
+
+static bool is_same(double a, double b) {
+  return isnan(a) ? isnan(b) : a == b && !signbit(a) == !signbit(b);
+}
+
+// The batch is long and odd, so each reading goes through both the vector loop and its tail.
+static void an_inverse_keeps_the_sign_of_zero_and_infinity(const labunits_Registry *lab) {
+  const double given[] = {20, 0.5, -4, 0, INFINITY, NAN, -0.0, -INFINITY};
+  const double wanted[] = {50, 2000, -250, INFINITY, 0, NAN, -INFINITY, -0.0};
+  labunits_Converter converter = inverse(lab, "ms", "Hz");
+  for (int first = 0; first < 8; first++) {
+    double batch[67];
+    for (int i = 0; i < 67; i++) batch[i] = given[(first + i) % 8];
+    labunits_Converter_convert_all(&converter, (labunits_MutableF64Slice){batch, 67});
+    for (int i = 0; i < 67; i++) CHECK(is_same(batch[i], wanted[(first + i) % 8]));
+    CHECK(is_same(labunits_Converter_convert(&converter, given[first]), wanted[first]));
+  }
+  labunits_drop_Converter(&converter);
+}
+
 static void *set_up_channels(void *lab) {
   for (int round = 0; round < 200; round++) {
     labunits_Converter converter = accepted(lab, "ft/s", "in/min");
@@ -106,6 +133,7 @@ static void *set_up_channels(void *lab) {
     labunits_drop_Converter(&converter);
     a_problem_points_at_the_spot(lab);
     a_converter_says_how_it_used_its_facts(lab);
+    an_inverse_keeps_the_sign_of_zero_and_infinity(lab);
 
     // No thread's facts reach another converter.
     labunits_Problem problem = refused(lab, "%", "mol/L");
@@ -142,6 +170,12 @@ static void *read_huge_texts(void *lab) {
   labunits_Converter converter = accepted(lab, text, "m");
   CHECK(labunits_Converter_convert(&converter, 2) == 2000);
   labunits_drop_Converter(&converter);
+
+  char *per_meter = repeated("(in/ft)*12*", 100000, "m^-1");
+  converter = inverse(lab, text, per_meter);
+  CHECK(labunits_Converter_convert(&converter, 2) == 0.0005);
+  labunits_drop_Converter(&converter);
+  free(per_meter);
   free(text);
 
   text = repeated("(Hz/Hz)*(s/s)*", 75000, "g/kg");
@@ -212,6 +246,10 @@ static void *work_with_longest_numbers(void *lab) {
   define_scale(lab, "far", "m*(5^1764)/(11^1183)", "1 m*(19^964)/(23^905)");
   labunits_Converter converter = accepted(lab, "near", "far");
   labunits_drop_Converter(&converter);
+
+  converter = inverse(lab, "3^2584*s/(5^1764)", "7^1459*Hz/(11^1183)");
+  CHECK(labunits_Converter_convert(&converter, 1) == 0.1178342696927413);
+  labunits_drop_Converter(&converter);
   return NULL;
 }
 
@@ -234,6 +272,24 @@ static void a_large_batch_is_converted_to_its_end(const labunits_Registry *lab) 
   labunits_Converter converter = accepted(lab, "°C", "°F");
   labunits_Converter_convert_all(&converter, (labunits_MutableF64Slice){readings, count});
   for (size_t i = 0; i < count; i++) CHECK(near(readings[i], i * 9.0 / 5 + 32));
+  labunits_drop_Converter(&converter);
+  free(readings);
+}
+
+// The factor and the quotient are each rounded once, so together they're within DBL_EPSILON.
+static void a_large_batch_is_inverted_as_its_readings_are_alone(const labunits_Registry *lab) {
+  size_t count = 10000003;
+  double *readings = malloc(count * sizeof *readings);
+  CHECK(readings != NULL);
+  for (size_t i = 0; i < count; i++) readings[i] = i + 0.5;
+
+  labunits_Converter converter = inverse(lab, "L/(100 km)", "mi/gal_us");
+  labunits_Converter_convert_all(&converter, (labunits_MutableF64Slice){readings, count});
+  for (size_t i = 0; i < count; i++) {
+    long double exact = 100 * 3.785411784L / 1.609344L / (i + 0.5);
+    CHECK(fabsl(readings[i] - exact) <= DBL_EPSILON * exact);
+    CHECK(readings[i] == labunits_Converter_convert(&converter, i + 0.5));
+  }
   labunits_drop_Converter(&converter);
   free(readings);
 }
@@ -296,6 +352,7 @@ int main(void) {
   on_a_small_stack(read_huge_texts, &lab);
   on_a_small_stack(read_huge_facts, &lab);
   a_large_batch_is_converted_to_its_end(&lab);
+  a_large_batch_is_inverted_as_its_readings_are_alone(&lab);
   a_lab_can_have_many_units(&lab);
   a_refused_scale_blames_its_argument_and_leaves_the_name_free(&lab);
   a_base_gets_no_prefixes_unless_asked(&lab);
