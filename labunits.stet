@@ -7,8 +7,8 @@
 must only panic explicitly
 
 import ./src/converter {
-  Conversion, Converter, are_different_fractions, lack_a_base, measure_the_same,
-  mix_level_and_difference, puzzle_of,
+  Conversion, Converter, are_different_fractions, lack_a_base, level_bars_inverse, measure_inverses,
+  measure_the_same, mix_level_and_difference, puzzle_of,
 }
 import ./src/explain { Typed, explain }
 import ./src/names { Names, Prefixes, marks_difference, new_name }
@@ -71,6 +71,9 @@ export fn Registry.converter(self, from: [u8], to: [u8]) -> Converter fails Prob
     kind == wanted
   }
 
+  // A reading is only inverted when that's asked for.
+  claim if succeeds { not result.inverts }
+
   // The converter has the exact conversion's factor and offset, each rounded once.
   claim if succeeds {
     result.is_rounded_from(Conversion.between(@names.read(from), @names.read(to)))
@@ -105,6 +108,9 @@ export fn Registry.converter_with_facts(self, from: [u8], to: [u8], facts: [[u8]
   claim if facts.is_empty() and @converter(from, to) fails plain {
     fails problem and problem == plain
   }
+
+  // A reading is only inverted when that's asked for.
+  claim if succeeds { not result.inverts }
 
   // No fact lets a level in or out, or lets one kind of fraction become another.
   claim if succeeds and not facts.is_empty() {
@@ -178,6 +184,48 @@ export fn Registry.converter_with_facts(self, from: [u8], to: [u8], facts: [[u8]
 // Returns a converter that gives one over each reading, as from "MΩ·cm" to "µS/cm". The wanted unit
 // has to measure one over what the first does.
 export fn Registry.inverse_converter(self, from: [u8], to: [u8]) -> Converter fails Problem {
+  claim terminates
+  claim never panics except ["deep recursion", ratio.divided_exactly, Ratio.to_float]
+
+  // A mismatch is given its true reason, and units that are each other's inverses are otherwise
+  // refused only if a double can't hold the factor.
+  claim if @names.read(from) returns a and @names.read(to) returns b {
+    if not measure_inverses(a, b) {
+      fails Problem { reason: :different_things, .. }
+    } else if level_bars_inverse(a, b) {
+      fails Problem { reason: :level_and_difference, .. }
+    } else if Conversion.to_inverse(a, b).fits_doubles() {
+      succeeds
+    } else {
+      fails Problem { reason: :out_of_range, .. }
+    }
+  }
+
+  // No inverse leads from being at a temperature to warming, or back, so no chain of them does.
+  claim if succeeds and @names.read(from).dimension.power_of(:temperature) != 0 {
+    @names.read(to).dimension.power_of(:temperature) != 0
+      and (@names.read(from).role is :level(_)) == (@names.read(to).role is :level(_))
+  }
+
+  // Inverting never turns a fraction into one of something else, whatever the lab calls them.
+  claim if succeeds
+      and @names.read(from).fraction_kind is some(kind)
+      and @names.read(to).fraction_kind is some(wanted) {
+    kind == wanted
+  }
+
+  // The converter inverts, and has the exact factor rounded once.
+  claim if succeeds {
+    result.inverts
+      and result.is_rounded_from(Conversion.to_inverse(@names.read(from), @names.read(to)))
+  }
+
+  // A text that's refused is blamed for its own fault.
+  claim if @names.read(from) fails fault { fails problem and problem.reports(fault, :from) }
+  claim if @names.read(from) succeeds and @names.read(to) fails fault {
+    fails problem and problem.reports(fault, :to)
+  }
+
   source = @read(:from, from)
   target = @read(:to, to)
   Converter.to_inverse(source, target) catch mismatch {

@@ -2,7 +2,7 @@
 
 import ./dimension { Base }
 import ./fraction {
-  Fraction, adds_back, distributes, equal_in_turn, equal_products, equal_sums, whole,
+  Fraction, adds_back, cancels, distributes, equal_in_turn, equal_products, equal_sums, whole,
 }
 import ./fraction_kind { FractionKind }
 import ./ratio { Ratio }
@@ -32,6 +32,16 @@ pub type Mismatch =
 pub spec fn measure_the_same(a: Unit, b: Unit) -> Bool {
   every base: Base { a.dimension.power_of(base) == b.dimension.power_of(base) }
     and (a.fraction_kind is none or b.fraction_kind is none or a.fraction_kind == b.fraction_kind)
+}
+
+pub spec fn measure_inverses(a: Unit, b: Unit) -> Bool {
+  every base: Base { a.dimension.power_of(base) + b.dimension.power_of(base) == 0 }
+    and not are_different_fractions(a, b)
+}
+
+// Whether either unit has an offset, or one is a level and the other a difference.
+pub spec fn level_bars_inverse(a: Unit, b: Unit) -> Bool {
+  a.origin().top != 0 or b.origin().top != 0 or mix_level_and_difference(a, b)
 }
 
 pub spec fn mix_level_and_difference(a: Unit, b: Unit) -> Bool {
@@ -130,12 +140,49 @@ pub fn Converter.between(source: Unit, target: Unit) -> Converter fails Mismatch
 }
 
 pub fn Conversion.to_inverse(source: Unit, target: Unit) -> Conversion {
-  factor = Ratio.of(1).over(source.size.times(target.size))
-  Conversion { factor, offset: Ratio.of(0), inverts: true }
+  // What an inverted reading stands for, times what the reading did, is one.
+  claim every reading: Ratio {
+    if reading.value().top != 0 and source.origin().top == 0 and target.origin().top == 0 {
+      target.meaning_of(result.applied_to(reading.value()))
+        .times(source.meaning_of(reading.value()))
+        .equals(whole(1))
+    }
+  }
+
+  claim result.inverts and result.offset.is_zero()
+
+  steps = source.size.times(target.size)
+  exact = Conversion { factor: Ratio.of(1).over(steps), offset: Ratio.of(0), inverts: true }
+  prove every reading: Ratio {
+    if reading.value().top != 0 and source.origin().top == 0 and target.origin().top == 0 {
+      target.meaning_of(exact.applied_to(reading.value()))
+        .times(source.meaning_of(reading.value()))
+        .equals(whole(1))
+    }
+  } by {
+    inverts_meaning(exact, source, target, steps.value(), reading.value())
+  }
+
+  exact
 }
 
 // Returns the converter that gives one over each reading.
 pub fn Converter.to_inverse(source: Unit, target: Unit) -> Converter fails Mismatch {
+  claim (fails :not_inverses | :different_fractions(_, _)) == not measure_inverses(source, target)
+  claim (fails :offset_in_inverse | :level_and_difference)
+    == (measure_inverses(source, target) and level_bars_inverse(source, target))
+  claim if measure_inverses(source, target) and not level_bars_inverse(source, target) {
+    if Conversion.to_inverse(source, target).fits_doubles() {
+      succeeds
+    } else {
+      fails :too_far_apart
+    }
+  }
+
+  claim if succeeds {
+    result.is_rounded_from(Conversion.to_inverse(source, target))
+  }
+
   if not source.dimension.is_inverse_of(target.dimension) { fail :not_inverses }
   if source.clashing_kinds(target) is some((from, to)) { fail :different_fractions(from, to) }
   if source.has_offset() or target.has_offset() { fail :offset_in_inverse }
@@ -280,7 +327,8 @@ proof fn keeps_meaning(
   spec shifted = exact.offset.value().times(step)
   spec distance = source.origin().plus(target.origin().negated())
 
-  require reading.bottom != 0,
+  require not exact.inverts,
+    reading.bottom != 0,
     scaled.equals(source.size.value()),
     shifted.equals(gap),
     gap.equals(distance)
@@ -306,4 +354,37 @@ proof fn keeps_meaning(
   equal_in_turn(converted, spread, in_bases.plus(distance))
   equal_sums(converted, in_bases.plus(distance), target.origin(), target.origin())
   adds_back(in_bases, source.origin(), target.origin())
+}
+
+// The reading cancels its inverse, and the factor cancels the two steps.
+proof fn inverts_meaning(
+  exact: Conversion,
+  source: Unit,
+  target: Unit,
+  steps: Fraction,
+  reading: Fraction,
+) {
+  spec factor = exact.factor.value()
+  spec both = source.size.value().times(target.size.value())
+  spec product = target.meaning_of(exact.applied_to(reading)).times(source.meaning_of(reading))
+
+  require exact.inverts,
+    reading.bottom != 0,
+    steps.equals(both),
+    factor.times(steps).equals(whole(1))
+
+  claim if reading.top != 0 and source.origin().top == 0 and target.origin().top == 0 {
+    product.equals(whole(1))
+  }
+
+  if reading.top != 0 and source.origin().top == 0 and target.origin().top == 0 {
+    equal_products(factor, factor, both, steps)
+    equal_in_turn(factor.times(both), factor.times(steps), whole(1))
+    cancels(
+      factor.times(both),
+      product,
+      reading.top * reading.bottom * source.origin().bottom * target.origin().bottom,
+    )
+    equal_in_turn(product, factor.times(both), whole(1))
+  }
 }

@@ -58,6 +58,8 @@ pub fn Dimension.times(self, other: Dimension, exponent: i32) -> Dimension? {
 }
 
 pub fn Dimension.is_inverse_of(self, other: Dimension) -> Bool {
+  claim result == every base: Base { @power_of(base) + other.power_of(base) == 0 }
+
   @times(other, 1) == Dimension.plain_number()
 }
 

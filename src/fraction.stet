@@ -84,7 +84,7 @@ pub proof fn adds_back(a: Fraction, b: Fraction, c: Fraction) {
   claim a.plus(b.plus(c.negated())).plus(c).equals(a.plus(b))
 }
 
-proof fn cancels(short: Fraction, long: Fraction, common: Int) {
+pub proof fn cancels(short: Fraction, long: Fraction, common: Int) {
   require short.bottom != 0, common != 0
   require long.top == short.top * common, long.bottom == short.bottom * common
 
