@@ -379,12 +379,10 @@ proof fn inverts_meaning(
 
   if reading.top != 0 and source.origin().top == 0 and target.origin().top == 0 {
     equal_products(factor, factor, both, steps)
-    equal_in_turn(factor.times(both), factor.times(steps), whole(1))
     cancels(
       factor.times(both),
       product,
       reading.top * reading.bottom * source.origin().bottom * target.origin().bottom,
     )
-    equal_in_turn(product, factor.times(both), whole(1))
   }
 }
