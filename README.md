@@ -9,6 +9,7 @@ and returns either a converter for batches of readings or a plain explanation of
     out/acquire psi mbar 1 14.5   # 68.94757 999.7398 mbar
     out/acquire g/L mM            # ... they differ by a factor of molar mass
     out/acquire mg/dL mmol/L --fact '180.16 g/mol' 90   # ... 4.99556 mmol/L
+    out/acquire ms Hz --inverse 20 0.5                  # 50 2000 Hz
 
 ## Calling it
 
@@ -94,6 +95,35 @@ from the first unit to the second. With no facts, the answer is that of `labunit
 If a fact is at fault, the problem's `input` is one of `labunits_Input_first_fact` to
 `labunits_Input_fifth_fact`, which are numbered in a row.
 
+## Inverses
+
+A water purifier reports resistivity, and the chart wants conductivity, which is one over that:
+
+    $ out/acquire 'MΩ·cm' 'µS/cm' --inverse 18.2
+    0.05494505 µS/cm
+
+```c
+labunits_ConverterOrProblem made =
+    labunits_Registry_inverse_converter(&lab, bytes("MΩ·cm"), bytes("µS/cm"));
+if (made.kind == labunits_ConverterOrProblem_ok) {
+  double conductivity = labunits_Converter_convert(&made.ok, 18.2);  // 0.05494505
+  labunits_drop_Converter(&made.ok);
+} else {
+  labunits_drop_Problem(&made.failed);
+}
+```
+
+Only this call gives a converter that inverts, and it takes no facts. A reading of zero gives infinity,
+an infinite one gives zero, and each keeps its sign. NaN stays NaN.
+
+| If | The reason is |
+|-|-|
+| The wanted unit doesn't measure one over what the first does, as with `psi` and `mbar` | `different_things` |
+| The units are two kinds of fraction, such as `g/kg` and `L/mL` | `different_things` |
+| Either unit is a scale with an offset, such as `°C` or `psig` | `level_and_difference` |
+| One is a level and the other a difference, as `K` and `1/K` are | `level_and_difference` |
+| A double can't hold the factor | `out_of_range` |
+
 ## Unit text
 
 | To | Write |
@@ -141,10 +171,10 @@ The proofs about meaning start from the names, numbers and powers that a text wa
 - **Fractions.** A compound is a fraction by mass, volume or amount just if its names put that both
   above and below the line, or it's a name for such a fraction, or its inverse, with only numbers
   beside it. A definition, a prefix and Δ keep the kind, and a scale has its step's.
-- **Mismatches.** Without facts, two units get no converter if they measure different things, as two
-  kinds of fraction do, or if one is a level and the other a difference, and the reason says which. No
-  chain of converters leads from being at a temperature to a change in one, whatever a lab defines and
-  whatever facts it gives.
+- **Mismatches.** Without facts or an inverse, two units get no converter if they measure different
+  things, as two kinds of fraction do, or if one is a level and the other a difference, and the reason
+  says which. No chain of converters leads from being at a temperature to a change in one, whatever a
+  lab defines, whatever facts it gives and whatever it inverts.
 - **Conversions.** Any other two units get a converter just if their exact factor and offset are each
   zero or within a double's normal range. With those exact numbers, a converted reading stands for
   just what the reading did, and the converter holds those two numbers rounded. The rounding is only
@@ -155,6 +185,11 @@ The proofs about meaning start from the names, numbers and powers that a text wa
   for two kinds of fraction, or for one fraction whose base no fact has. Texts that can be read are
   refused only for a reason that's true of them, and a fact that's said not to be needed is left out
   of a way that fits. With no facts, both calls give the same answer.
+- **Inverses.** Two units get an inverse just if their powers are opposite and nothing else in the table
+  of refusals above applies, and a refusal has that table's reason. With the exact factor, what an
+  inverted reading stands for is one over what the reading did, unless that's zero. The converter holds
+  that factor rounded once, and is marked as inverting, which no converter from the other two calls is.
+  The division that it then does is only tested.
 - **Batches.** Each reading is converted once, just as it would be by itself.
 - **Definitions.** If its texts are accepted, a definition is refused only when one of its spellings
   is taken. Otherwise the name gets that unit, base or scale, its prefixed forms exist just if they
@@ -188,10 +223,12 @@ registry. They are proved, and the same header lists them as proved under each `
   model of a lab's definitions checks those, with all of their other effects.
 - That the order of the facts changes neither whether there's a converter nor any bit of its factor.
   Generated facts are tried in every order, against a plain model.
-- The spot of a refusal that involves facts, and the two ways or the missing quantity in its message.
+- The spot of a refusal that involves facts or an inverse, and the two ways or the missing quantity in its message.
 - When a single unit is refused as out of range, for its size, its powers or its nesting.
 - That the factor and the offset are rounded to the nearest double, and the multiplication and the
   addition that then convert a reading.
+- That a converter divides just if it's marked as inverting, that the quotient is right to a double's
+  precision, and what becomes of zero, infinity and NaN.
 - The C interface, with several threads, ten million readings, and a megabyte of text on a small
   stack.
 
