@@ -161,52 +161,69 @@ Case matters. Text with two readings is refused, such as `J/kg*K`, `mg/100 mL`, 
 
 ## What's proved
 
-The proofs about meaning start from the names, numbers and powers that a text was parsed into.
+Here a *level* is a unit for being at a point on a scale, such as `°C`, `K` or a lab's `psig`. A
+*difference* is one for a change, such as `Δ°C`.
+
+These rules stop short of three jobs, which are only tested:
+
+- Parsing a text into names, numbers and powers. So it isn't proved that a text is read as you meant it,
+  or that one with two readings is refused.
+- Giving the starter's units and the prefixes their right meanings.
+- Arithmetic on doubles. A converter is proved to be made from the right exact numbers, but not to round
+  them correctly, or to multiply, add or divide correctly when it converts a reading.
+
+The rules are:
 
 - **Units.** A name by itself means what it was defined as, and a number is just that number. A
-  compound has only known names, and measures what its terms do together, with exactly the product
-  of their sizes. It never has an offset, and one scale in it makes it a difference.
-- **A number times a scale.** Numbers beside one name, whose power is 1, never make a level a
-  difference. If that name is a level, the text is refused in a conversion and in a unit's definition.
-- **Fractions.** A compound is a fraction by mass, volume or amount just if its names put that both
-  above and below the line, or it's a name for such a fraction, or its inverse, with only numbers
-  beside it. A definition, a prefix and Δ keep the kind, and a scale has its step's.
+  compound is accepted only if all of its names are known. It measures what its parts do together, and
+  its size is exactly the product of theirs. It never has an offset, and a level in it makes it a
+  difference.
+- **A number times a level.** A level that's just multiplied or divided by numbers, as in `0.1 °C` or
+  `°C/10`, is refused in a conversion, a fact or a unit's definition. That doesn't cover `1/(25 °C)` or
+  `% °C`, which are differences.
+- **Fractions.** A compound is a fraction by mass just if its names above the line come to a mass and
+  nothing else, and so do those below it. The same goes for volume and for amount of substance. A lab's
+  name for a fraction keeps its kind with a prefix, with Δ, with numbers, or under `1/`, and a scale has
+  its step's kind. Nothing else has a kind, so `mg/kg/h` does convert to `mL/L/h`.
 - **Mismatches.** Without facts or an inverse, two units get no converter if they measure different
-  things, as two kinds of fraction do, or if one is a level and the other a difference, and the reason
-  says which. No chain of converters leads from being at a temperature to a change in one, whatever a
-  lab defines, whatever facts it gives and whatever it inverts.
-- **Conversions.** Any other two units get a converter just if their exact factor and offset are each
-  zero or within a double's normal range. With those exact numbers, a converted reading stands for
-  just what the reading did, and the converter holds those two numbers rounded. The rounding is only
-  tested.
+  things, as two kinds of fraction do, or if one is a level and the other a difference. The reason says
+  which.
+- **Temperatures.** No chain of converters leads from being at a temperature to a change in one,
+  whatever a lab defines, whatever facts it gives and whatever it inverts. That's only so of
+  temperatures: `psig` converts to `psi`, and `psi` to `Δpsi`.
+- **Conversions.** Two units that aren't a mismatch get a converter, unless a double can't hold the
+  factor or the offset at full precision. With the exact factor and offset, a converted reading stands
+  for the same quantity as the reading did.
 - **Facts.** A fact is accepted just if it's unit text that begins with a number, and it means what
-  that text does. A converter uses each fact once, in the only way that fits, and reports that way. It
-  holds the exact factor rounded once, and no offset. With a fact, there's no converter for a level,
-  for two kinds of fraction, or for one fraction whose base no fact has. Texts that can be read are
-  refused only for a reason that's true of them, and a fact that's said not to be needed is left out
-  of a way that fits. With no facts, both calls give the same answer.
-- **Inverses.** Two units get an inverse just if their powers are opposite and nothing else in the table
-  of refusals above applies, and a refusal has that table's reason. With the exact factor, what an
-  inverted reading stands for is one over what the reading did, unless that's zero. The converter holds
-  that factor rounded once, and is marked as inverting, which no converter from the other two calls is.
-  The division that it then does is only tested.
+  that text does. A converter uses each fact once, in the only way that fits, and reports that way. Its
+  exact factor is the one for that way, and it has no offset. No fact converts to or from a level, or
+  between two kinds of fraction. If just one unit is a fraction, some fact has to involve what it's a
+  fraction of: mass, length for a volume, or amount of substance. Texts that can be read are refused
+  only for a reason that's true of them, and a fact is only called unneeded if a way fits without it.
+  An empty list of facts gives the same answer as `labunits_Registry_converter`.
+- **Inverses.** Two units get an inverse just if nothing in the table under Inverses applies, and a
+  refusal has that table's reason. With the exact factor, the answer stands for one over the reading's
+  quantity, unless that's zero. Only the call for an inverse gives a converter that's marked as
+  inverting. That a converter obeys its mark is only tested.
 - **Batches.** Each reading is converted once, just as it would be by itself.
-- **Definitions.** If its texts are accepted, a definition is refused only when one of its spellings
-  is taken. Otherwise the name gets that unit, base or scale, its prefixed forms exist just if they
-  were asked for (except an ambiguous one, such as `kcal`), and no other name is added. A scale has
-  the step's size, and reads 0 at the given zero. No known name changes its meaning, and a refused
-  definition changes nothing.
-- **Errors.** A text that can't be read is blamed on its own argument, at a spot inside it. Of the
-  two units and the facts, the first such text is reported. A fifth fact counts as one.
-- **Safety.** Every call that reads text comes to an end. It can't abort, except at the three checks
-  below, or by running out of memory or stack. Parentheses need no more stack however deep they go.
-  That long numbers fit in the header's stack is only tested.
+- **Definitions.** If its texts are accepted, a definition is refused only when its name is taken, or a
+  prefixed form that was asked for is. Otherwise the name gets that unit, base or scale. Its prefixed
+  forms exist just if they were asked for (except an ambiguous one, such as `kcal`), and no other name
+  is added. A prefix multiplies the whole unit, so if `m3` is `m^3`, then `cm3` is ten liters and not
+  `cm^3`. A scale has its step's size, and reads 0 at the given zero. No known name changes its
+  meaning, and a refused definition changes nothing.
+- **Errors.** A text that can't be read is blamed on its own argument, at a spot inside it. If there
+  are several, the first is reported. A fifth fact counts as a text that can't be read.
+- **Safety.** Every call that reads text comes to an end. No text can make it abort, except at the three
+  checks under "What's checked at run time", or by using up the memory or the stack. Deep parentheses
+  need no extra stack. That long numbers fit in the header's stack is only tested.
 
-The proofs assume the claims of the libraries that come with Stet, and don't cover the generated C.
+The proofs assume the claims of the libraries that come with Stet, and don't cover the generated C or
+a caller's mistakes. For example, a call aborts if `prefixes` isn't one of its two constants.
 
-The C header lists the claims too. In the header of a plain `stet build`, all are "not proved", since
-a build runs no proofs. In a release's, that's said only of the two `every method` claims on the
-registry. They are proved, and the same header lists them as proved under each `define` call.
+The C header lists these rules as claims. After a plain `stet build`, which runs no proofs, it calls them
+all "not proved". After a release, it still says that of the registry's two `every method` claims. They
+are proved, and the header lists them as proved under each `define` call.
 
 ## What's only tested
 
