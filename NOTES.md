@@ -1,10 +1,7 @@
 # Notes
 
 ## Open questions
-- **Should `K` invert to `1/K`, as for an Arrhenius plot?** Here it's refused by rule 2, since `K` is a
-  level and `1/K` a difference. Otherwise inverting twice would lead from `K` to `ΔK`.
-- **Should `psig` invert to `1/psi`, by way of the absolute pressure?** Here it's refused, since a
-  reading of zero then wouldn't give infinity, and the scale's offset would get into the inverse.
+None.
 
 ## Rules that must always hold
 1. **Different things convert only through my facts, or to the inverse that I ask for.** If two units
@@ -87,6 +84,8 @@
 - An inverse is refused as a level and a difference if either unit is a scale with an offset, or if
   one is a level and the other a difference. A lab's scale whose zero is 0 inverts to and from an
   ordinary unit, or another such scale.
+- `K` doesn't invert to `1/K`, since inverting twice would then lead from `K` to `ΔK`.
+- `psig` doesn't invert to `1/psi`, since the scale's offset would get into the inverse.
 - For an inverse, the first of these is reported: a faulty text, powers that aren't opposite, two kinds
   of fraction, a level, and a factor out of range.
 - A reading that's NaN stays so, and one that outgrows a double becomes infinite. An infinite one stays

@@ -124,6 +124,9 @@ an infinite one gives zero, and each keeps its sign. NaN stays NaN.
 | One is a level and the other a difference, as `K` and `1/K` are | `level_and_difference` |
 | A double can't hold the factor | `out_of_range` |
 
+For an Arrhenius plot, give your kelvins as `ΔK`, which inverts to `1/K`. To invert a gauge's pressure,
+convert `psig` to `psi` first.
+
 ## Unit text
 
 | To | Write |
@@ -152,11 +155,17 @@ Case matters. Text with two readings is refused, such as `J/kg*K`, `mg/100 mL`, 
 - Fractions by mass, by volume and by amount of substance, such as `g/kg`, `mL/L` and `mmol/mol`, don't
   convert to each other. But every other plain ratio, such as `%`, `ppm`, `mm/m` or a number, converts
   to and from all three. To have the kind checked, define a name for it, such as `ppmv` for `uL/L`.
+- A fraction has no kind inside a longer unit or fact, as in `mg/kg/h` or `50 mV/(uL/L)`.
+- Each slash divides, so `mV/g/L` isn't `mV/(g/L)`.
+- `1.19(2%)` and `mol %` are products, and `Mg/L` is megagrams per liter.
 - Units side by side multiply, so a remark with no parentheses is taken for a factor. `ppm mg/kg` is
   a millionth of `ppm`.
 - Nothing checks that a fact is true, or whether a density is the sample's or the solute's.
+- A gas's molar mass and molar volume are only right for a fraction by volume or by amount.
 - A scale in a compound is a difference in a fact too. So the fact `1 atm/(25 °C)` is accepted, but
   gives a wrong number for a gas at room temperature. Write `1 atm/(298.15 K)`.
+- The fact `10 mV/psig` gives a pressure above the gauge's zero.
+- `inH2O` and `cmH2O` are the conventional ones, for water at about 4 °C.
 - Torque and energy aren't told apart, so `N*m` converts to `J`.
 
 ## What's proved
