@@ -1,0 +1,64 @@
+// Text that a technician could mean in two ways, by the cases that the lab gave and some at their
+// edges. Beside each is similar text that has just one reading.
+
+import ../labunits { Registry }
+import ../src/problem { Problem }
+
+fn new_lab() -> Registry {
+  var lab = Registry.new()
+  lab.define_base("cell", :with_prefixes)
+  lab
+}
+
+fn summary(problem: Problem) -> Text {
+  "{problem.reason} in {problem.input} at {problem.span.start}..{problem.span.end}"
+}
+
+// Defines a unit or a base with prefixes, and expects a refusal to change nothing.
+fn prefixed(name: Str, definition: Str) -> Text {
+  var lab = new_lab()
+  match each(true, false) {
+    true => lab.define(name, definition, :with_prefixes)
+    false => lab.define_base(name, :with_prefixes)
+  } catch problem {
+    expect lab == new_lab()
+    return summary(problem)
+  }
+
+  "accepted"
+}
+
+test prefixed {
+  "m3", "m^3"       => "bad_name in name at 0..2"
+  "m2", "m^2"       => "bad_name in name at 0..2"
+  "m3h", "m^3/h"    => "bad_name in name at 0..3"
+  " µm2 ", "µm^2"   => "bad_name in name at 0..6"
+  "m2s2", "m^2*s^2" => "bad_name in name at 0..4"
+  "cell2", "cell^2" => "bad_name in name at 0..5"
+  "N2", "mol"       => "bad_name in name at 0..2"
+  "m3", "mtr^3"     => "bad_name in name at 0..2"
+  "g0", "g"         => "bad_name in name at 0..2"
+  "m", "m"          => "name_taken in name at 0..1"
+  "gCO2", "g"       => "accepted"
+  "m_3", "m^3"      => "accepted"
+  "cmH2O4", "cmH2O" => "accepted"
+}
+
+test "a name that can't take prefixes has each form defined by itself" {
+  var lab = new_lab()
+  expect lab.define("m3", "m^3", :with_prefixes) fails problem
+    and problem.message.ends_with("; define each form by itself, without prefixes")
+  for name in ["m3", "cm3"] {
+    expect lab.converter(name, "L") fails Problem { reason: :unknown_unit, .. }
+  }
+
+  lab.define("m3", "m^3", :without_prefixes)
+  lab.define("cm3", "cm^3", :without_prefixes)
+  expect lab.converter("g/cm3", "kg/m3").convert(1.0) == 1000.0
+}
+
+test "any other name with a digit takes prefixes" {
+  var lab = new_lab()
+  lab.define("gCO2", "g", :with_prefixes)
+  expect lab.converter("kgCO2", "g").convert(1.0) == 1000.0
+}
