@@ -194,3 +194,20 @@ test "a remark in parentheses never changes the unit before it" {
     }
   }
 }
+
+// As "cm^3" does, "cm3" raises its prefix too. `rest` is what the name goes on to say, as in "m3h".
+test "a lab's name that spells a power is never misread after a prefix" {
+  var lab = Registry.new()
+  lab.define("U", "umol/min", :with_prefixes)
+  lab.define_base("px", :with_prefixes)
+  unit = each("m", "s", "L", "mol", "Ω", "cal_th", "U", "px")
+  power = each(2, 3, 12)
+  (rest, factor) = each(("", ""), ("h", "/h"), ("_s2", "/s^2"))
+
+  // The definition may be refused, and then its prefixed forms should be too.
+  lab.define("{unit}{power}{rest}", "{unit}^{power}{factor}", :with_prefixes) catch _ {}
+  for prefix in "a f p n µ u m c d da h k M G T".words() {
+    stem = prefix + unit
+    expect is_never_misread(lab, "{stem}{power}{rest}", "{stem}^{power}{factor}")
+  }
+}
