@@ -59,6 +59,9 @@ None.
 - A name can't be defined twice, or removed. A unit can't take prefixes if one of the prefixed names
   is taken, as `ft` is for `t`, or would begin with `delta_`. A lab's scale takes none, though a
   second name for a scale may.
+- A name can't take prefixes if all that comes before its first digit is a unit that's known at that
+  time. That's a bad name even if it's also taken, and the spot is all of it. So a lab can give `px2`
+  prefixes before it defines `px`, but not after.
 - A name can't begin with `e` or `E` and a digit. With a unit `E2`, `5E2` would have two readings.
 - A lab may define an ambiguous name such as `gal`, but a prefix never does that for it. So a lab's
   `cal` with prefixes leaves `kcal` to be defined separately.

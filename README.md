@@ -52,6 +52,9 @@ A lab adds its own units to a registry, as hosts/c/acquire.c does:
 | `labunits_Registry_define_base` | `cell` | a new kind of thing, which converts to nothing else |
 | `labunits_Registry_define_scale` | `psig` is `psi` from `14.696 psi` | a scale with an offset |
 
+A name can't take prefixes if all that comes before its first digit is a known unit, as in `m3` or
+`m3h`. That's a `bad_name`. Define each form by itself, such as `m3` as `m^3` and `cm3` as `cm^3`.
+
 ## Facts
 
 Units that measure different things can be converted through up to four facts, such as a molar mass or
@@ -218,9 +221,10 @@ The rules are:
 - **Definitions.** If its texts are accepted, a definition is refused only when its name is taken, or a
   prefixed form that was asked for is. Otherwise the name gets that unit, base or scale. Its prefixed
   forms exist just if they were asked for (except an ambiguous one, such as `kcal`), and no other name
-  is added. A prefix multiplies the whole unit, so if `m3` is `m^3`, then `cm3` is ten liters and not
-  `cm^3`. A scale has its step's size, and reads 0 at the given zero. No known name changes its
-  meaning, and a refused definition changes nothing.
+  is added. A prefix multiplies the whole unit, and a name that looks like a power, as `m3` does, isn't
+  accepted with prefixes. Telling which names look like one is only tested. A scale has its step's size,
+  and reads 0 at the given zero. No known name changes its meaning, and a refused definition changes
+  nothing.
 - **Errors.** A text that can't be read is blamed on its own argument, at a spot inside it. If there
   are several, the first is reported. A fifth fact counts as a text that can't be read.
 - **Safety.** Every call that reads text comes to an end. No text can make it abort, except at the three

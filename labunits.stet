@@ -11,7 +11,7 @@ import ./src/converter {
   measure_the_same, mix_level_and_difference, puzzle_of,
 }
 import ./src/explain { Typed, explain }
-import ./src/names { Names, Prefixes, marks_difference, new_name }
+import ./src/names { Names, Prefixes, marks_difference }
 import ./src/problem { Fault, Input, Problem, Span, fact_input, max_facts }
 import ./src/ratio { Ratio }
 import ./src/starter { starter }
@@ -242,7 +242,8 @@ export fn Registry.define(edit self, name: [u8], definition: [u8], prefixes: Pre
   claim if fails { identical(self, old self) }
 
   // Unless it's taken, the name comes to mean what the definition did.
-  claim if new_name(name) returns word and (old @names).read(definition) returns unit {
+  claim if (old @names).new_name(name, prefixes) returns word
+      and (old @names).read(definition) returns unit {
     if (old @names).has_room_for(word, prefixes) {
       succeeds and @names.has_gained(old @names, word, unit, prefixes)
     } else {
@@ -251,12 +252,16 @@ export fn Registry.define(edit self, name: [u8], definition: [u8], prefixes: Pre
   }
 
   // A text that's refused is blamed for its own fault.
-  claim if new_name(name) fails fault { fails problem and problem.reports(fault, :name) }
-  claim if new_name(name) succeeds and (old @names).read(definition) fails fault {
+  claim if (old @names).new_name(name, prefixes) fails fault {
+    fails problem and problem.reports(fault, :name)
+  }
+
+  claim if (old @names).new_name(name, prefixes) succeeds
+      and (old @names).read(definition) fails fault {
     fails problem and problem.reports(fault, :definition)
   }
 
-  word = read_name(name)
+  word = @read_name(name, prefixes)
   @add(name, word, @read(:definition, definition), prefixes)
 }
 
@@ -268,7 +273,7 @@ export fn Registry.define_base(edit self, name: [u8], prefixes: Prefixes) fails 
   claim if fails { identical(self, old self) }
 
   // Unless it's taken, the name comes to mean one of a base that's called after it.
-  claim if new_name(name) returns word {
+  claim if (old @names).new_name(name, prefixes) returns word {
     if (old @names).has_room_for(word, prefixes) {
       succeeds and @names.has_gained(old @names, word, Unit.base(:own(word)), prefixes)
     } else {
@@ -277,9 +282,11 @@ export fn Registry.define_base(edit self, name: [u8], prefixes: Prefixes) fails 
   }
 
   // A text that's refused is blamed for its own fault.
-  claim if new_name(name) fails fault { fails problem and problem.reports(fault, :name) }
+  claim if (old @names).new_name(name, prefixes) fails fault {
+    fails problem and problem.reports(fault, :name)
+  }
 
-  word = read_name(name)
+  word = @read_name(name, prefixes)
   @add(name, word, Unit.base(:own(word)), prefixes)
 }
 
@@ -293,7 +300,7 @@ export fn Registry.define_scale(edit self, name: [u8], definition: [u8], zero: [
 
   // Unless it's taken, the name comes to mean the scale with that step and zero, and has no
   // prefixes.
-  claim if new_name(name) returns word
+  claim if (old @names).new_name(name, :without_prefixes) returns word
       and (old @names).read_step(definition) returns step
       and (old @names).read_scale(step, zero) returns scale {
     if (old @names).has_room_for(word, :without_prefixes) {
@@ -304,25 +311,29 @@ export fn Registry.define_scale(edit self, name: [u8], definition: [u8], zero: [
   }
 
   // A text that's refused is blamed for its own fault.
-  claim if new_name(name) fails fault { fails problem and problem.reports(fault, :name) }
-  claim if new_name(name) succeeds and (old @names).read_step(definition) fails fault {
+  claim if (old @names).new_name(name, :without_prefixes) fails fault {
+    fails problem and problem.reports(fault, :name)
+  }
+
+  claim if (old @names).new_name(name, :without_prefixes) succeeds
+      and (old @names).read_step(definition) fails fault {
     fails problem and problem.reports(fault, :definition)
   }
 
-  claim if new_name(name) succeeds
+  claim if (old @names).new_name(name, :without_prefixes) succeeds
       and (old @names).read_step(definition) returns step
       and (old @names).read_scale(step, zero) fails fault {
     fails problem and problem.reports(fault, :zero)
   }
 
-  word = read_name(name)
+  word = @read_name(name, :without_prefixes)
   step = @names.read_step(definition) catch fault { fail fault.located(:definition, definition) }
   scale = @names.read_scale(step, zero) catch fault { fail fault.located(:zero, zero) }
   @add(name, word, scale, :without_prefixes)
 }
 
-fn read_name(typed: [u8]) -> Text fails Problem {
-  new_name(typed) catch fault { fail fault.located(:name, typed) }
+fn Registry.read_name(self, typed: [u8], prefixes: Prefixes) -> Text fails Problem {
+  @names.new_name(typed, prefixes) catch fault { fail fault.located(:name, typed) }
 }
 
 fn Registry.add(edit self, typed: [u8], name: Str, unit: Unit, prefixes: Prefixes) fails Problem {

@@ -517,8 +517,39 @@ fn after_difference_mark(name: Str) -> Str? {
 
 pub fn marks_difference(name: Str) -> Bool { after_difference_mark(name) is not none }
 
-// Reads the name for a new unit, which has to be one that unit text can refer to.
-pub fn new_name(text: [u8]) -> Text fails Fault {
+// Reads the name for a new unit. A prefix multiplies the whole unit, so with prefixes on "m3",
+// "cm3" would be ten liters.
+pub fn Names.new_name(self, text: [u8], prefixes: Prefixes) -> Text fails Fault {
+  claim if succeeds { not marks_difference(result) }
+  claim if fails fault { fault.span.is_within(text.size) }
+
+  // A word is refused just if it's to take prefixes, and looks like a power of a known unit.
+  claim if read_word(text) returns word {
+    if prefixes is :with_prefixes and @looks_like_power(word) {
+      fails fault and fault.reason is :bad_name and fault.span == Span { start: 0, end: text.size }
+    } else {
+      succeeds and result == word
+    }
+  }
+
+  name = read_word(text)
+  if prefixes is :with_prefixes and @looks_like_power(name) {
+    doubt =
+      "\"{name}\" can't take prefixes, since the digit in \"c{name}\" could raise the prefix too"
+    whole = Span { start: 0, end: text.size }
+    fail Fault(:bad_name, whole, "{doubt}; define each form by itself, without prefixes")
+  }
+
+  name
+}
+
+// Whether all that comes before its first digit is a known unit, as in "m3" and "m3h".
+fn Names.looks_like_power(self, name: Str) -> Bool {
+  name.bytes.find_in(digits) is some(at) and @find(name[..at]) is not none
+}
+
+// Reads one word, which has to be one that unit text can refer to.
+fn read_word(text: [u8]) -> Text fails Fault {
   claim if succeeds { not marks_difference(result) }
   claim if fails fault { fault.span.is_within(text.size) }
 

@@ -49,8 +49,8 @@ const prefixes: List<(Text, F64)> = [
 ]
 
 // With prefixes, x clashes with mx, and with ax by way of dax. t clashes with ft, and pt would
-// spell ppt, which is ambiguous.
-type Name = x | mx | ax | t | pt | cell | psi
+// spell ppt, which is ambiguous. x2 only takes them while x is unknown.
+type Name = x | x2 | mx | ax | t | pt | cell | psi
 
 type Form = alone | marked | milli | tripled | per_foot
 
@@ -117,6 +117,10 @@ fn Model.add(edit self, name: Name, meaning: Meaning, has_prefixes: Bool) fails 
 }
 
 fn Model.apply(edit self, step: Step) fails Refusal {
+  if step is :define(:x2, _, true) | :base(:x2, true) and @meanings.has("x") {
+    fail Refusal { reason: :bad_name, input: :name }
+  }
+
   match step {
     :define(name, use, has_prefixes) => @add(name, @unit_for(use, :definition), has_prefixes)
     :base(name, has_prefixes) => @add(name, one_of(name.name, 1.0, :ordinary), has_prefixes)
