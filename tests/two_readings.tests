@@ -62,3 +62,38 @@ test "any other name with a digit takes prefixes" {
   lab.define("gCO2", "g", :with_prefixes)
   expect lab.converter("kgCO2", "g").convert(1.0) == 1000.0
 }
+
+// Returns what a reading of 1 converts to, or else the refusal.
+fn one(from: Str, to: Str, facts: [Str] = []) -> Text {
+  converter = new_lab()
+      .converter_with_facts(from, to, facts.map(fact => fact.bytes)) catch problem {
+    return summary(problem)
+  }
+
+  "{converter.convert(1.0)}"
+}
+
+test "a raised dot between two digits could be a decimal point" {
+  expect one("10^6·5 cell/mL", "cell/mL") == "ambiguous in from at 4..6"
+  expect one("10^6⋅5 cell/mL", "cell/mL") == "ambiguous in from at 4..7"
+  expect one("mL", "cell", ["10^6·5 cell/mL"]) == "ambiguous in first_fact at 4..6"
+  expect one("1e6·5 cell/mL", "cell/mL") == "ambiguous in from at 3..5"
+  expect one("mL·kg^-0·75", "mL") == "ambiguous in from at 9..11"
+  expect one("2·54² cm²", "in^2") == "ambiguous in from at 1..3"
+  expect one("2.5·4", "1") == "ambiguous in from at 3..5"
+  expect one("g0·5", "g0") == "ambiguous in from at 2..4"
+  expect one(each("2·10", "2·100³", "2·10.0³", "2·010³", "2·.5"), "1")
+    == "ambiguous in from at 1..3"
+}
+
+test "it multiplies before a power of ten, and beside anything but a digit" {
+  expect one("2·10³ cell/mL", "cell/mL") == "2000"
+  expect one("2.5·10^3 cell/mL", "cell/mL") == "2500"
+  expect one("2×10^6 cell/mL", "cell/mL") == "2000000"
+  expect one("kg·m^2·s^-2", "J") == "1"
+  expect one("m^2·10^-4", "cm^2") == "1"
+
+  for number in ["10^6 · 5", "10^6· 5", "10^6 ·5", "10⁶·5", "10^(6)·5", "10^7·.5", "10^6*5"] {
+    expect one("{number} cell/mL", "cell/mL") == "5000000"
+  }
+}
