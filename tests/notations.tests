@@ -125,6 +125,24 @@ test "nor is a number with a fraction, groups of digits or an uncertainty" (whol
   }
 }
 
+test "a raised decimal point is refused or read as a point, wherever its number stands" (
+  whole: u8,
+  part: u8,
+) {
+  lab = Registry.new()
+  for before in ["", "g*", "2×", "10^", "10^-", "kg^", "kg^(", "(g/L)^+", "1e", "2.5E-"] {
+    for after in ["", ")", " mL", "/L", "²", "^-1 m", "e3", "×10³", "·10³"] {
+      // "2·10²" is how a power of ten is written.
+      if part == 10 and after is "²" | "^-1 m" { continue }
+
+      meant = "{before}{whole}.{part}{after}"
+      for point in ["·", "⋅"] {
+        expect is_never_misread(lab, "{before}{whole}{point}{part}{after}", meant)
+      }
+    }
+  }
+}
+
 test "a product of numbers that has one reading is accepted" {
   lab = Registry.new()
   for (text, meant) in [
