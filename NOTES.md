@@ -52,8 +52,11 @@ None.
   carry a power. A number is a factor too, as in `2 (m/s)`, except the one that begins a scale's zero.
   With no space, `2(m/s)` and `1e-6(mg/kg)` are products, and `bar(g)` is bad syntax.
 - Text that some people write for one number isn't read as another. That's `10` with an exponent or
-  a `*` (`10e3`, `10*9`), a raised dot after a whole number (`1·73`), and a number or a fraction in
-  parentheses after a number (`10(9)`, `1 (1/2)`). `10 * 9`, `10×9`, `2·10³` and `2*(3)` are products.
+  a `*` (`10e3`, `10*9`), and a number or a fraction in parentheses after a number (`10(9)`, `1 (1/2)`).
+  `10 * 9`, `10×9` and `2*(3)` are products.
+- A raised dot (`·` or `⋅`) straight between two ordinary digits is refused as ambiguous, at the dot,
+  unless what follows is just `10` with a power. The first digit may end a number, a power or a name
+  (`2.5·4`, `10^6·5`, `g0·5`). `2·.5` is refused too. `2·10³`, `10⁶·5` and `2 · 5` are products.
 - An ordinary unit such as `psi` converts both to a lab's scale, as an absolute level, and to a
   difference. Only temperatures always say which they are.
 - A name can't be defined twice, or removed. A unit can't take prefixes if one of the prefixed names

@@ -12,6 +12,10 @@ pub fn first_doubt(text: [u8], tokens: [Token]) -> Fault? {
   }
 
   for at, token in tokens {
+    if could_be_point(text, token, tokens[at + 1..]) {
+      return Fault(:ambiguous, token.span, point_advice)
+    }
+
     if token.kind is not :number(_) { continue }
 
     // To a blood counter 10E9 is 10^9, and to C it's ten times that.
@@ -26,18 +30,34 @@ pub fn first_doubt(text: [u8], tokens: [Token]) -> Fault? {
       return Fault(:ambiguous, sign.span, bracket_advice)
     }
 
-    // A space makes "10 * 9" a plain product, and so does the power in "2·10³".
+    // A space makes "10 * 9" a plain product, and so does the power in "10*10^3".
     is_tight = token.span.end == sign.span.start and sign.span.end == next.span.start
     if not is_tight or rest.first()?.kind is some(:power(_)) { continue }
 
     joint = spelling(text, sign)
     if written == "10" and joint == "*" { return Fault(:ambiguous, sign.span, ten_advice) }
-    if written.all(byte => byte.is_digit()) and (joint == "·" or joint == "⋅") {
+
+    // After a whole number, a dot is doubtful even if no digit comes next, as in "2·.5".
+    if written.all(byte => byte.is_digit()) and is_raised_dot(joint) {
       return Fault(:ambiguous, sign.span, point_advice)
     }
   }
 
   none
+}
+
+fn is_raised_dot(written: [u8]) -> Bool { written == "·" or written == "⋅" }
+
+// Whether `sign` is a raised dot between two digits, with no power of ten at the start of `rest`.
+// The first digit may end a number, a power or a name, so it's looked for in the text.
+fn could_be_point(text: [u8], sign: Token, rest: [Token]) -> Bool {
+  proved require sign.span.is_within(text.size)
+  proved require every token in rest { token.span.is_within(text.size) }
+
+  is_raised_dot(spelling(text, sign))
+    and text[..sign.span.start] is [.., '0'..='9']
+    and text[sign.span.end..] is ['0'..='9', ..]
+    and not (rest is [base, Token { kind: :power(_), .. }, ..] and spelling(text, base) == "10")
 }
 
 fn spelling(text: [u8], token: Token) -> [u8] {

@@ -16,14 +16,24 @@ table Piece   | text: Str {
   open        | "("
   spaced_open | " ("
   close       | ")"
+  dot         | "·"
+  five        | "5"
+  ten         | "10"
 }
+
+// The other pieces only differ from these in how a number or a sign is spelled.
+const plain_pieces: List<Piece> = Piece.all.filter(piece => Int(piece) <= Int(Piece.close))
 
 type Verdict = alone(Span) | compound(List<(Span, Int)>) | refused(Reason, Span)
 
-fn Piece.is_atom(self) -> Bool { self is :name | :spaced_name | :number }
+fn Piece.is_number(self) -> Bool { self is :number | :five | :ten }
+fn Piece.is_atom(self) -> Bool { self is :name | :spaced_name or @is_number() }
 fn Piece.opens(self) -> Bool { self is :open | :spaced_open }
 fn Piece.is_power(self) -> Bool { self is :cubed | :inverted }
 fn Piece.ends_factor(self) -> Bool { @is_atom() or @is_power() or self is :close }
+
+fn has_number(pieces: [Piece], at: Int) -> Bool { pieces.get(at)?.is_number() == true }
+fn has_power(pieces: [Piece], at: Int) -> Bool { pieces.get(at)?.is_power() == true }
 
 fn text_of(pieces: [Piece]) -> Text { pieces.map(piece => Text(piece.text)).join("") }
 
@@ -58,16 +68,14 @@ fn follows_division(pieces: [Piece], at: Int) -> Bool {
 fn follows_name_and_number(pieces: [Piece], last: Int) -> Bool {
   first = if pieces[last] is :close { enclosing(pieces, last) else 0 } else { last }
   start = enclosing(pieces, first) else 0
-  pieces[..first] is [.., :number] | [.., :number, :cubed | :inverted]
+  has_number(pieces, if has_power(pieces, first - 1) { first - 2 } else { first - 1 })
     and pieces[start..first].any(piece => piece is :name | :spaced_name)
 }
 
 // Whether the "(" at `at` is closed, and no power comes next.
 fn lacks_power(pieces: [Piece], at: Int) -> Bool {
   any last in at..pieces.size {
-    pieces[last] is :close
-      and enclosing(pieces, last) == at
-      and pieces.get(last + 1) is not some(:cubed | :inverted)
+    pieces[last] is :close and enclosing(pieces, last) == at and not has_power(pieces, last + 1)
   }
 }
 
@@ -82,18 +90,14 @@ fn objection(pieces: [Piece], at: Int) -> Reason? {
   match piece {
     :minus => :bad_syntax
     :close => if enclosing(pieces, at) is none { :bad_syntax } else { none }
-    :number => :ambiguous
+    :number | :five | :ten => :ambiguous
     :cubed | :inverted if previous.is_power() => :ambiguous
     :cubed => none
     :inverted => if follows_name_and_number(pieces, at - 1) { :ambiguous } else { none }
-    :over => if previous.is_power() and pieces.get(at + 1) is some(:number) {
-      :ambiguous
-    } else {
-      none
-    }
-    :name | :open if previous is not :number => :bad_syntax
+    :over => if previous.is_power() and has_number(pieces, at + 1) { :ambiguous } else { none }
+    :name | :open if not previous.is_number() => :bad_syntax
     :spaced_open if lacks_power(pieces, at) => :ambiguous
-    :times | :name | :spaced_name | :open | :spaced_open => if follows_division(pieces, at) {
+    :times | :dot | :name | :spaced_name | :open | :spaced_open => if follows_division(pieces, at) {
       :ambiguous
     } else {
       none
@@ -103,14 +107,34 @@ fn objection(pieces: [Piece], at: Int) -> Reason? {
 
 // As in "2(2)" or "2 (2/2)".
 fn is_bracketed_number(pieces: [Piece], at: Int) -> Bool {
-  pieces.get(at - 1) is some(:number)
+  has_number(pieces, at - 1)
     and pieces[at].opens()
-    and pieces[at + 1..] is [:number, :close, ..] | [:number, :over, :number, :close, ..]
+    and has_number(pieces, at + 1)
+    and (pieces[at + 2..] is [:close, ..]
+      or (pieces[at + 2..] is [:over, below, :close, ..] and below.is_number()))
+}
+
+// As in "2·5" or "m^3·10", but not "2·10^3".
+fn is_raised_point(pieces: [Piece], at: Int) -> Bool {
+  pieces[at..] is [:dot, :five | :ten, ..]
+    and (has_number(pieces, at - 1) or has_power(pieces, at - 1))
+    and not (pieces[at + 1] is :ten and has_power(pieces, at + 2))
+}
+
+// As in "10*5", but not "10*5^3".
+fn is_star_for_power(pieces: [Piece], at: Int) -> Bool {
+  pieces[at..] is [:times, :five | :ten, ..]
+    and pieces.get(at - 1) is some(:ten)
+    and not has_power(pieces, at + 2)
+}
+
+fn could_be_inside_number(pieces: [Piece], at: Int) -> Bool {
+  is_bracketed_number(pieces, at) or is_raised_point(pieces, at) or is_star_for_power(pieces, at)
 }
 
 fn first_objection(pieces: [Piece]) -> Verdict? {
   for at in 0..pieces.size {
-    if is_bracketed_number(pieces, at) { return :refused(:ambiguous, span_of(pieces, at)) }
+    if could_be_inside_number(pieces, at) { return :refused(:ambiguous, span_of(pieces, at)) }
   }
 
   for at in 0..pieces.size {
@@ -169,30 +193,45 @@ fn actual(text: Str) -> Verdict {
   }
 }
 
-// Two names that touch would be one.
+// Two names that touch would be one, and digits would run into a name, a number or a power.
 fn can_follow(pieces: [Piece], next: Piece) -> Bool {
-  not (next is :name and pieces.last() is some(:name | :spaced_name))
+  last = pieces.last() else return true
+  match next {
+    :name => last is not (:name | :spaced_name)
+    :five | :ten => not last.is_atom() and not last.is_power()
+    else => true
+  }
 }
 
-// Whether nothing is wrong yet, except that the last parentheses may be waiting for their power.
+// Whether nothing is wrong yet, except that the last factor may be waiting for its power.
 fn can_grow(pieces: [Piece]) -> Bool {
   first_objection(pieces) is none
-    or (pieces.last() is some(:close) and first_objection(pieces + [:cubed]) is none)
+    or (pieces.last() is some(:close | :five | :ten) and first_objection(pieces + [:cubed]) is none)
+}
+
+fn expect_every_text(alphabet: [Piece], max_pieces: Int) {
+  var pending: List<List<Piece>> = [[]]
+  while pending.pop() is some(pieces) {
+    text = text_of(pieces)
+    expect (text, actual(text)) == (text, expected(pieces))
+    if pieces.size == max_pieces or not can_grow(pieces) { continue }
+
+    for next in alphabet {
+      if can_follow(pieces, next) { pending.push(pieces + [next]) }
+    }
+  }
 }
 
 // Seven pieces reach "m/m/m*m".
 test "every text of up to seven pieces is read as the grammar says, or refused at its spot" {
   set_time_limit(120s)
-  var pending: List<List<Piece>> = [[]]
-  while pending.pop() is some(pieces) {
-    text = text_of(pieces)
-    expect (text, actual(text)) == (text, expected(pieces))
-    if pieces.size == 7 or not can_grow(pieces) { continue }
+  expect_every_text(plain_pieces, 7)
+}
 
-    for next in Piece.all {
-      if can_follow(pieces, next) { pending.push(pieces + [next]) }
-    }
-  }
+// Five reach "2^3·10^3".
+test "so is every text of up to five, however its numbers are spelled" {
+  set_time_limit(120s)
+  expect_every_text(Piece.all, 5)
 }
 
 // Each pick chooses among the pieces that can come next, so that the text gets long.

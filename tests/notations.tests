@@ -156,7 +156,7 @@ test "a product of numbers that has one reading is accepted" {
     ("100e3", "1e5"),
     ("10eV", "daeV"),
     ("2·10³", "2000"),
-    ("2.5·4", "10"),
+    ("2.5 · 4", "10"),
     ("2 · 5", "10"),
     ("2*(3)", "6"),
     ("2(3 mL)", "6 mL"),
