@@ -67,6 +67,26 @@ test "a scale in a compound fact is a difference, even where a gas's temperature
     == "40.87631889 multiplied divided"
 }
 
+test "a temperature as a fact is refused, with the advice to give it in kelvins" {
+  gas: List<Str> = ["1 atm", "8.314 J/(mol*K)"]
+  expect refusal("ppm", "umol/m^3", gas + ["25 °C"]) == "ambiguous in third_fact at 3..6"
+  expect refusal("ppm", "umol/m^3", gas + ["300 K"]) == "ambiguous in third_fact at 4..5"
+  expect why("ppm", "umol/m^3", gas + [each("25 °C", "300 K")])
+    == "a fact can't be a level; Δ°C is only for a change, and an absolute temperature, "
+      + "as in the gas law, has to be in kelvins, as in 298.15 ΔK"
+  expect convert(1.0, "ppm", "umol/m^3", gas + ["298.15 ΔK"])
+    == "40.87631889 multiplied divided divided"
+}
+
+test "a gauge's pressure as a fact is refused, with nothing about kelvins" {
+  var lab = Registry.new()
+  lab.define_scale("psig", "psi", "14.696 psi")
+  expect lab.converter_with_facts("L", "J", ["10 psig"]) fails e
+    and e.reason is :ambiguous
+    and (e.span.start, e.span.end) == (3, 7)
+    and e.message == "a fact can't be a level; for a difference, write Δ, as in 10 Δ°C"
+}
+
 test refusal {
   "%", "mol/L", ["36.46 g/mol"]                    => "different_things in to at 0..5"
   "mg/dL", "mmol/L", ["180.16 g/mol", "1.03 g/mL"] => "fact_not_needed in second_fact at 0..9"
