@@ -87,6 +87,31 @@ test "a gauge's pressure as a fact is refused, with nothing about kelvins" {
     and e.message == "a fact can't be a level; for a difference, write Δ, as in 10 Δ°C"
 }
 
+// Whether the example that ends a message, used as a fact, gives a gas's density at 25 °C.
+fn shows_room_temperature(message: Str) -> Bool {
+  example = message.split_text(", as in ").last() else return false
+  convert(1.0, "ppm", "umol/m^3", ["1 atm", "8.314 J/(mol*K)", example]).starts_with("40.876")
+}
+
+test "every temperature, and no other level, is shown a fact that's right for the gas law" {
+  var lab = Registry.new()
+  lab.define("celsius", "°C", :with_prefixes)
+  lab.define_scale("°Ré", "1.25 K", "0 °C")
+  lab.define_scale("psig", "psi", "1 atm")
+  lab.define_scale("depth", "m", "0 m")
+  (before, after) = each(("25 ", ""), ("25", ""), ("5*5*(", ")"), ("250 ", "/10"), ("1/", "⁻¹"))
+
+  for name in ["°C", "℃", "degF", "°R", "K", "mK", "kcelsius", "°Ré", "psig", "depth"] {
+    fact = "{before}{name}{after}"
+    expect lab.converter_with_facts("L", "J", [fact]) fails e
+      and if name is "psig" | "depth" {
+        not e.message.contains("kelvin") and not e.message.contains("K")
+      } else {
+        shows_room_temperature(e.message)
+      }
+  }
+}
+
 test refusal {
   "%", "mol/L", ["36.46 g/mol"]                    => "different_things in to at 0..5"
   "mg/dL", "mmol/L", ["180.16 g/mol", "1.03 g/mL"] => "fact_not_needed in second_fact at 0..9"
