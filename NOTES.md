@@ -75,7 +75,9 @@ None.
 - A fact's number has to come first, apart from white space. So `(180.16 g)/mol` is bad syntax, as
   `g/mol` is, and the spot is the whole fact.
 - A scale in a compound fact is a difference, as it is in unit text, so `1/(25 °C)` is `0.04/°C`. Only
-  a number times a scale, such as `25 °C`, is refused as a level.
+  a number times a scale, such as `25 °C`, is refused as a level. If it measures temperature, on any
+  scale, the message says that `Δ°C` is only for a change, and that an absolute temperature has to be in
+  kelvins, as in `298.15 ΔK`. For any other level, it says nothing of kelvins.
 - A fifth fact is out of range whatever it says, once the two units and the first four facts are read.
 - With facts, the first of these is reported: a faulty text, two kinds of fraction, a level, facts that
   don't fit in just one way, a fraction that no fact has the base for, and a factor out of range. So

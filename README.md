@@ -87,7 +87,7 @@ from the first unit to the second. With no facts, the answer is that of `labunit
 | If | The reason is |
 |-|-|
 | A fact has no number first | `bad_syntax` |
-| A fact is a level, such as `25 °C` | `ambiguous` |
+| A fact is a level, such as `25 °C`. Write `298.15 ΔK` for an absolute temperature, and `Δ°C` only for a change | `ambiguous` |
 | There's a fifth fact | `out_of_range` |
 | Either unit is a level, such as `°C` or `K`. `Δ°C` is fine | `level_and_difference` |
 | Several ways fit | `ambiguous` |

@@ -209,11 +209,18 @@ pub fn Names.read_fact(self, text: [u8]) -> Unit fails Fault {
 
   formula = grammar.parse(text)
   unit = @evaluate(formula)
-  if @doubt_about_scale(formula) is some(fault) { fail Fault { ..fault, message: level_advice } }
+  if @doubt_about_scale(formula) is some(fault) {
+    is_temperature = unit.dimension == Dimension.of(:temperature)
+    advice = if is_temperature { kelvin_advice } else { level_advice }
+    fail Fault { ..fault, message: "a fact can't be a level; {advice}" }
+  }
+
   unit
 }
 
-const level_advice = "a fact can't be a level; for a difference, write Δ, as in 10 Δ°C"
+const level_advice = "for a difference, write Δ, as in 10 Δ°C"
+
+const kelvin_advice = "Δ°C is only for a change, and an absolute temperature, as in the gas law, has to be in kelvins, as in 298.15 ΔK"
 
 // As a compound, "0.1 °C" is a difference. But instruments often report a level in tenths.
 fn Names.doubt_about_scale(self, formula: Formula) -> Fault? {
