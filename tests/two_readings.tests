@@ -97,3 +97,34 @@ test "it multiplies before a power of ten, and beside anything but a digit" {
     expect one("{number} cell/mL", "cell/mL") == "5000000"
   }
 }
+
+test "100 before a unit with a negative power could be under that power" {
+  expect one("100 mL⁻¹", "1/L") == "ambiguous in from at 6..11"
+  expect one("100mL⁻¹", "1/L") == "ambiguous in from at 5..10"
+  expect one("1/g", "100 g^-1") == "ambiguous in to at 5..8"
+  expect one("mg·(100 mL⁻¹)", "mg/dL") == "ambiguous in from at 11..16"
+  expect one("5×100 mL⁻¹", "1/L") == "ambiguous in from at 9..14"
+  expect one("L", "1", ["100 L⁻¹"]) == "ambiguous in first_fact at 5..10"
+
+  var lab = new_lab()
+  expect lab.define("count", "100 mL⁻¹", :without_prefixes) fails problem
+    and summary(problem) == "ambiguous in definition at 6..11"
+  expect lab == new_lab()
+}
+
+test "any other number there multiplies, and so does 100 anywhere else" {
+  expect one(each("(100 mL)⁻¹", "/(100 mL)"), "1/L") == "10"
+  expect one("10⁶ mL⁻¹", "1/L") == "1000000000"
+  expect one("100 mg·L⁻¹", "g/L") == "0.1"
+  expect one("L", "1", ["450 L⁻¹"]) == "450"
+
+  for text in ["100/mL", "100·mL⁻¹", "100.0 mL⁻¹", "1e2 mL⁻¹", "0100 mL⁻¹", "100¹ mL⁻¹"] {
+    expect one(text, "1/L") == "100000"
+  }
+}
+
+test "the 100 that begins a scale's zero is a reading" {
+  var lab = new_lab()
+  lab.define_scale("detuning", "Hz", "100 s⁻¹")
+  expect lab.converter("detuning", "Hz").convert(1.0) == 101.0
+}
