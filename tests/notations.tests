@@ -46,6 +46,22 @@ test "so much per so many units is never read as anything else" {
   }
 }
 
+test "nor is a count per 100 units, whatever comes before it" {
+  lab = Registry.new()
+  unit = each("mL", "g", "(m)", "(m*s)")
+  power = each(1, 2, 3)
+  for (before, after) in [("", ""), ("", "·h⁻¹"), ("5×", ""), ("mg·(", ")"), ("K/((", "))²")] {
+    meant = "{before}(1/(100*{unit}^{power})){after}"
+    expect is_read_as(lab, meant, meant)
+
+    for gap in ["", " ", "\u{2009}"] {
+      for bottom in ways_to_divide("", "100", gap, unit, power) {
+        expect is_never_misread(lab, "{before}{bottom}{after}", meant)
+      }
+    }
+  }
+}
+
 test "a number that has one reading beside a negative power is accepted" {
   lab = Registry.new()
   for (text, meant) in [
