@@ -45,9 +45,10 @@ None.
   whose power comes to 1. It's refused as ambiguous, at that name, in a conversion or a unit's
   definition. A name that's written twice counts twice, so `2 K^2/K` is a difference, as `°C/%` and
   `°C^1` are. A scale's zero such as `20 °C/10` is refused for not being a level.
-- A number before a unit with a negative power is refused only if a name comes before it, inside the
-  same parentheses, and no sign follows it. So `10⁻⁶ K⁻¹`, `mg*100*mL^-1` and `mg*(100 mL^-1)` all
-  multiply by their number.
+- A number straight before a unit with a negative power is refused as ambiguous, at the power, if it's
+  written as just `100`, or if a name comes before it inside the same parentheses. So `10⁻⁶ K⁻¹`,
+  `100.0 mL⁻¹`, `100² m⁻²`, `mg*100*mL^-1` and `mg*(200 mL^-1)` all multiply by their number. The number
+  that begins a scale's zero is never refused for that.
 - Parentheses that follow a factor after white space are refused as ambiguous, at the `(`, unless they
   carry a power. A number is a factor too, as in `2 (m/s)`, except the one that begins a scale's zero.
   With no space, `2(m/s)` and `1e-6(mg/kg)` are products, and `bar(g)` is bad syntax.

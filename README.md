@@ -143,7 +143,7 @@ convert `psig` to `psi` first.
 | Count in tenths of a degree | `0.1 Δ°C` for a difference. For a level, define a scale with the step `0.1 °C` and the zero `0 °C` |
 
 Case matters. Text with two readings is refused, such as `J/kg*K`, `mg/100 mL`, `mg·100 mL⁻¹`,
-`Hz^1/2`, `10*9/L`, `10E9/L`, `1·73`, `10^6·5`, `28.0855(3)`, `0.1 °C`, `ppm (mg/kg)`, `gal`, `oz`,
+`100 mL⁻¹`, `Hz^1/2`, `10*9/L`, `10E9/L`, `1·73`, `10^6·5`, `28.0855(3)`, `0.1 °C`, `ppm (mg/kg)`, `gal`, `oz`,
 `cal` and `pH`. A raised dot between two digits only multiplies before a power of ten, as in `2·10³`.
 
 - **Prefixes:** a f p n µ (or u) m c d da h k M G T
@@ -159,6 +159,9 @@ Case matters. Text with two readings is refused, such as `J/kg*K`, `mg/100 mL`, 
   convert to each other. But every other plain ratio, such as `%`, `ppm`, `mm/m` or a number, converts
   to and from all three. To have the kind checked, define a name for it, such as `ppmv` for `uL/L`.
 - A fraction has no kind inside a longer unit or fact, as in `mg/kg/h` or `50 mV/(uL/L)`.
+- With no name before it, only a number that's written as just `100` is refused before a unit with a
+  negative power. So `250 mL⁻¹` is 250 per mL, and a scale's zero of `100 s⁻¹` is 100 per second. For
+  counts per 250 mL, write `(250 mL)⁻¹`.
 - Each slash divides, so `mV/g/L` isn't `mV/(g/L)`.
 - `1.19(2%)` and `mol %` are products, and `Mg/L` is megagrams per liter.
 - Units side by side multiply, so a remark with no parentheses is taken for a factor. `ppm mg/kg` is

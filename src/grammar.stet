@@ -22,11 +22,11 @@ pub type Formula = alone(Term) | compound(List<Term>)
 // Each level goes over the terms inside it again, so with no limit a long text could take minutes.
 pub const max_nesting = 32
 
-type Parser { tokens: List<Token>, text_size: Size, at: Size = 0 }
-  claim every token in @tokens { token.span.is_within(@text_size) }
+type Parser { tokens: List<Token>, text: [u8], at: Size = 0 }
+  claim every token in @tokens { token.span.is_within(@text.size) }
 
-// How a factor joins those before it. One that's counted comes straight after a number, as the mL
-// in "100 mL" does.
+// How a factor joins those before it. One that's counted comes straight after a number that its
+// power may be meant to cover, as the mL in "100 mL⁻¹" does.
 type Join = times | counted | over(Span)
 
 // A product as far as it's been read, and how its latest factor joins it.
@@ -59,7 +59,7 @@ pub fn parse(text: [u8]) -> Formula fails Fault {
   claim if succeeds { result.is_within(text.size) }
   claim if fails fault { fault.span.is_within(text.size) }
 
-  var parser = Parser { tokens: tokens_of(text), text_size: text.size }
+  var parser = Parser { tokens: tokens_of(text), text }
   parser.formula()
 }
 
@@ -78,7 +78,7 @@ pub fn parse_reading(text: [u8]) -> (Ratio, Formula) fails Fault {
 
   if next.kind is :number(_) { fail Fault(:ambiguous, next.span, "a unit should come here") }
 
-  var parser = Parser { tokens: copy unsigned[1..], text_size: text.size }
+  var parser = Parser { tokens: copy unsigned[1..], text }
   (if is_negative { number.negated() } else { number }, parser.formula())
 }
 
@@ -108,9 +108,9 @@ fn Parser.peek(self) -> Token? { @tokens.get(@at) }
 // Each pass begins where a factor should. It keeps its own list of open parentheses, so that typed
 // text doesn't decide how much stack it needs.
 fn Parser.terms(edit self) -> List<Term> fails Fault {
-  claim @text_size == old @text_size
-  claim if succeeds { all_within(result, @text_size) }
-  claim if fails fault { fault.span.is_within(@text_size) }
+  claim @text.size == old @text.size
+  claim if succeeds { all_within(result, @text.size) }
+  claim if fails fault { fault.span.is_within(@text.size) }
 
   var product = Product {}, groups = List<Group>()
   loop {
@@ -118,7 +118,7 @@ fn Parser.terms(edit self) -> List<Term> fails Fault {
 
     token = @peek() else fail Fault(
       :bad_syntax,
-      Span { start: @text_size, end: @text_size },
+      Span { start: @text.size, end: @text.size },
       "a unit is missing here",
     )
 
@@ -145,7 +145,7 @@ fn Parser.terms(edit self) -> List<Term> fails Fault {
     @close_groups(edit product, edit groups)
 
     next = @peek() else break
-    product.join = @read_join(next, product.join is :over(_))
+    product.join = @read_join(next, product)
   }
 
   if groups.last() is some(group) {
@@ -157,21 +157,16 @@ fn Parser.terms(edit self) -> List<Term> fails Fault {
 
 // Reads the power after a factor, if there is one, and puts the factor in its product.
 fn Parser.finish_factor(edit self, edit product: Product, take factor: List<Term>) fails Fault {
-  proved require product.is_within(@text_size), all_within(factor, @text_size)
+  proved require product.is_within(@text.size), all_within(factor, @text.size)
 
-  claim @tokens.size == old @tokens.size and @at >= old @at and @text_size == old @text_size
-  claim if succeeds { product.is_within(@text_size) }
-  claim if fails fault { fault.span.is_within(@text_size) }
+  claim @tokens.size == old @tokens.size and @at >= old @at and @text.size == old @text.size
+  claim if succeeds { product.is_within(@text.size) }
+  claim if fails fault { fault.span.is_within(@text.size) }
 
   if @peek() is some(Token { kind: :power(power), span }) {
     @at += 1
     factor = raised(factor, power, span)
-
-    // "mg·100 mL⁻¹" is how many people write mg/(100 mL). In "10⁻⁶ K⁻¹" no name comes before the
-    // number, so it's only a multiplier.
-    if power < 0 and product.join is :counted and product.has_name {
-      fail Fault(:ambiguous, span, count_advice)
-    }
+    if power < 0 and product.join is :counted { fail Fault(:ambiguous, span, count_advice) }
   }
 
   if product.join is :over(sign) { factor = raised(factor, -1, sign) }
@@ -181,13 +176,13 @@ fn Parser.finish_factor(edit self, edit product: Product, take factor: List<Term
 
 // Each ")" makes the product so far a factor of the one around it.
 fn Parser.close_groups(edit self, edit product: Product, edit groups: List<Group>) fails Fault {
-  proved require product.is_within(@text_size)
-  proved require every group in groups { group.is_within(@text_size) }
+  proved require product.is_within(@text.size)
+  proved require every group in groups { group.is_within(@text.size) }
 
-  claim @tokens.size == old @tokens.size and @at >= old @at and @text_size == old @text_size
-  claim if succeeds { product.is_within(@text_size) }
-  claim every group in groups { group.is_within(@text_size) }
-  claim if fails fault { fault.span.is_within(@text_size) }
+  claim @tokens.size == old @tokens.size and @at >= old @at and @text.size == old @text.size
+  claim if succeeds { product.is_within(@text.size) }
+  claim every group in groups { group.is_within(@text.size) }
+  claim if fails fault { fault.span.is_within(@text.size) }
 
   while @peek() is some(Token { kind: :close, span }) {
     decreases groups.size
@@ -200,14 +195,22 @@ fn Parser.close_groups(edit self, edit product: Product, edit groups: List<Group
 }
 
 // Reads the sign between two factors, if there is one. `token` is the next one.
-fn Parser.read_join(edit self, token: Token, has_divided: Bool) -> Join fails Fault {
-  if @refusal_of_join(token, has_divided) is some(fault) { fail fault }
+fn Parser.read_join(edit self, token: Token, product: Product) -> Join fails Fault {
+  if @refusal_of_join(token, product.join is :over(_)) is some(fault) { fail fault }
   if token.kind is :name(_) | :open {
-    return if @is_after_number() { :counted } else { :times }
+    return if @is_after_count(product) { :counted } else { :times }
   }
 
   @at += 1
   if token.kind is :over { :over(token.span) } else { :times }
+}
+
+// "mg·10 mL⁻¹" is how many people write mg/(10 mL), and counts per 100 mL are labeled "100 mL⁻¹".
+// Any other number with no name before it is only a multiplier, as in "10⁻⁶ K⁻¹".
+fn Parser.is_after_count(self, product: Product) -> Bool {
+  if product.has_name { return @is_after_number() }
+
+  @tokens.get(@at - 1) is some(previous) and previous.spelling(@text) == "100"
 }
 
 // Whether the factor that was just read is a number, with or without a power.

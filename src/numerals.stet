@@ -19,7 +19,7 @@ pub fn first_doubt(text: [u8], tokens: [Token]) -> Fault? {
     if token.kind is not :number(_) { continue }
 
     // To a blood counter 10E9 is 10^9, and to C it's ten times that.
-    written = spelling(text, token)
+    written = token.spelling(text)
     if written is ['1', '0', 'e' | 'E', ..] { return Fault(:ambiguous, token.span, ten_advice) }
 
     [sign, next, ..] = tokens[at + 1..] else continue
@@ -34,7 +34,7 @@ pub fn first_doubt(text: [u8], tokens: [Token]) -> Fault? {
     is_tight = token.span.end == sign.span.start and sign.span.end == next.span.start
     if not is_tight or rest.first()?.kind is some(:power(_)) { continue }
 
-    joint = spelling(text, sign)
+    joint = sign.spelling(text)
     if written == "10" and joint == "*" { return Fault(:ambiguous, sign.span, ten_advice) }
 
     // After a whole number, a dot is doubtful even if no digit comes next, as in "2·.5".
@@ -54,16 +54,10 @@ fn could_be_point(text: [u8], sign: Token, rest: [Token]) -> Bool {
   proved require sign.span.is_within(text.size)
   proved require every token in rest { token.span.is_within(text.size) }
 
-  is_raised_dot(spelling(text, sign))
+  is_raised_dot(sign.spelling(text))
     and text[..sign.span.start] is [.., '0'..='9']
     and text[sign.span.end..] is ['0'..='9', ..]
-    and not (rest is [base, Token { kind: :power(_), .. }, ..] and spelling(text, base) == "10")
-}
-
-fn spelling(text: [u8], token: Token) -> [u8] {
-  proved require token.span.is_within(text.size)
-
-  text[token.span.start..token.span.end]
+    and not (rest is [base, Token { kind: :power(_), .. }, ..] and base.spelling(text) == "10")
 }
 
 // Whether what follows a "(" and a number leaves only that, as in "(3)", or a fraction, as in

@@ -10,6 +10,12 @@ pub type Kind = name(Text) | number(Ratio) | power(i32) | times | over | minus |
 
 pub data Token { kind: Kind, span: Span }
 
+pub fn Token.spelling(self, text: [u8]) -> [u8] {
+  proved require @span.is_within(text.size)
+
+  text[@span.start..@span.end]
+}
+
 const digits = ascii_set("0123456789")
 const raised_digits: List<Char> = ['⁰', '¹', '²', '³', '⁴', '⁵', '⁶', '⁷', '⁸', '⁹']
 

@@ -19,6 +19,7 @@ table Piece   | text: Str {
   dot         | "·"
   five        | "5"
   ten         | "10"
+  hundred     | " 100"
 }
 
 // The other pieces only differ from these in how a number or a sign is spelled.
@@ -26,7 +27,7 @@ const plain_pieces: List<Piece> = Piece.all.filter(piece => Int(piece) <= Int(Pi
 
 type Verdict = alone(Span) | compound(List<(Span, Int)>) | refused(Reason, Span)
 
-fn Piece.is_number(self) -> Bool { self is :number | :five | :ten }
+fn Piece.is_number(self) -> Bool { self is :number | :five | :ten | :hundred }
 fn Piece.is_atom(self) -> Bool { self is :name | :spaced_name or @is_number() }
 fn Piece.opens(self) -> Bool { self is :open | :spaced_open }
 fn Piece.is_power(self) -> Bool { self is :cubed | :inverted }
@@ -63,10 +64,12 @@ fn follows_division(pieces: [Piece], at: Int) -> Bool {
   }
 }
 
-// Whether the factor that ends at `last` comes straight after a number, which has a name somewhere
-// before it inside the same parentheses.
-fn follows_name_and_number(pieces: [Piece], last: Int) -> Bool {
+// Whether the factor that ends at `last` comes straight after 100, or after a number that has a
+// name somewhere before it inside the same parentheses.
+fn follows_count(pieces: [Piece], last: Int) -> Bool {
   first = if pieces[last] is :close { enclosing(pieces, last) else 0 } else { last }
+  if pieces[..first] is [.., :hundred] { return true }
+
   start = enclosing(pieces, first) else 0
   has_number(pieces, if has_power(pieces, first - 1) { first - 2 } else { first - 1 })
     and pieces[start..first].any(piece => piece is :name | :spaced_name)
@@ -90,10 +93,10 @@ fn objection(pieces: [Piece], at: Int) -> Reason? {
   match piece {
     :minus => :bad_syntax
     :close => if enclosing(pieces, at) is none { :bad_syntax } else { none }
-    :number | :five | :ten => :ambiguous
+    :number | :five | :ten | :hundred => :ambiguous
     :cubed | :inverted if previous.is_power() => :ambiguous
     :cubed => none
-    :inverted => if follows_name_and_number(pieces, at - 1) { :ambiguous } else { none }
+    :inverted => if follows_count(pieces, at - 1) { :ambiguous } else { none }
     :over => if previous.is_power() and has_number(pieces, at + 1) { :ambiguous } else { none }
     :name | :open if not previous.is_number() => :bad_syntax
     :spaced_open if lacks_power(pieces, at) => :ambiguous

@@ -70,7 +70,7 @@ test "a number that has one reading beside a negative power is accepted" {
     ("6.022×10²³ mol⁻¹", "6.022e23/mol"),
     ("100 mg mL^-1", "g/(10 mL)"),
     ("mg*100*mL^-1", "g/(10 mL)"),
-    ("mg*(100 mL^-1)", "g/(10 mL)"),
+    ("mg*(200 mL^-1)", "g/(5 mL)"),
     ("mg·(100 mL)⁻¹", "mg/dL"),
     ("N*100 cm^2", "N*dm^2"),
     ("s*100(mL/s)", "dL"),

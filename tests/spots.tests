@@ -29,6 +29,7 @@ table Mistake    | lead: Str       | spot: Str     | trail: Str | reason: Reason
   after_division | "(mL/min/kg"    | "×"           | "h)¹"      | :ambiguous
   after_number   | "(mg/100 "      | "mL"          | ")¹"       | :ambiguous
   counted        | "mg·100 mL"     | "⁻¹"          | ""         | :ambiguous
+  per_hundred    | "(100 mL"       | "⁻¹"          | ")¹"       | :ambiguous
   fraction       | "(Hz^1"         | "/"           | "2)¹"      | :ambiguous
   two_powers     | "m²"            | "^ 3"         | ""         | :ambiguous
   two_numbers    | "(1 "           | "500"         | " mL)¹"    | :ambiguous
