@@ -128,3 +128,19 @@ test "the 100 that begins a scale's zero is a reading" {
   lab.define_scale("detuning", "Hz", "100 s⁻¹")
   expect lab.converter("detuning", "Hz").convert(1.0) == 101.0
 }
+
+test "a power after an exponent could raise the whole number, or just its ten" {
+  expect one("2e10^6 cell/mL", "cell/mL") == "ambiguous in from at 4..6"
+  expect one("1E10⁶ cell/mL", "cell/mL") == "ambiguous in from at 4..7"
+  expect one("1", "(2e3^2)") == "ambiguous in to at 4..6"
+  expect one(".5e-3 ^(2)", "1") == "ambiguous in from at 6..10"
+  expect one("mol", "1", ["6.022e10^23/mol"]) == "ambiguous in first_fact at 8..11"
+  expect new_lab().inverse_converter("1e10^-3 s", "Hz") fails problem
+    and summary(problem) == "ambiguous in from at 4..7"
+}
+
+test "it has one reading after parentheses or a name" {
+  expect one("(2e3)^2 cell/mL", "cell/mL") == "4000000"
+  expect one("2e3m^2", "m^2") == "2000"
+  expect one("2eV^2", "eV^2") == "2"
+}
