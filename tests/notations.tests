@@ -117,6 +117,15 @@ test "a power of ten is never read as anything else" {
   }
 }
 
+test "nor is a multiple of one, whatever stands for times and however the ten is raised" {
+  multiple = each("1", "2", "6.022", ".5")
+  for times in ["×", "*", "·", "⋅", "x", " ", "e", "E", "e+", " E", "e "] {
+    for (raised, power) in [("^6", 6), (" ^ 2", 2), ("^(-3)", -3), ("²³", 23), ("⁻⁹", -9)] {
+      expect is_number_never_misread("{multiple}{times}10{raised}", "{multiple}e{power}")
+    }
+  }
+}
+
 test "nor is a number with a fraction, groups of digits or an uncertainty" (whole: u8, part: u8) {
   digits = Int(part).zero_pad(3)
   units = Int(whole) + 1
