@@ -58,6 +58,8 @@ None.
 - A raised dot (`·` or `⋅`) straight between two ordinary digits is refused as ambiguous, at the dot,
   unless what follows is just `10` with a power. The first digit may end a number, a power or a name
   (`2.5·4`, `10^6·5`, `g0·5`). `2·.5` is refused too. `2·10³`, `10⁶·5` and `2 · 5` are products.
+- A power on a number that has an `e` or `E` exponent is refused as ambiguous, at the power, unless a
+  `)` comes between them. So `(2e3)^2` is accepted, and `(2e3^2)` isn't.
 - An ordinary unit such as `psi` converts both to a lab's scale, as an absolute level, and to a
   difference. Only temperatures always say which they are.
 - A name can't be defined twice, or removed. A unit can't take prefixes if one of the prefixed names

@@ -143,8 +143,9 @@ convert `psig` to `psi` first.
 | Count in tenths of a degree | `0.1 Δ°C` for a difference. For a level, define a scale with the step `0.1 °C` and the zero `0 °C` |
 
 Case matters. Text with two readings is refused, such as `J/kg*K`, `mg/100 mL`, `mg·100 mL⁻¹`,
-`100 mL⁻¹`, `Hz^1/2`, `10*9/L`, `10E9/L`, `1·73`, `10^6·5`, `28.0855(3)`, `0.1 °C`, `ppm (mg/kg)`, `gal`, `oz`,
-`cal` and `pH`. A raised dot between two digits only multiplies before a power of ten, as in `2·10³`.
+`100 mL⁻¹`, `Hz^1/2`, `10*9/L`, `10E9/L`, `2e10^6`, `1·73`, `10^6·5`, `28.0855(3)`, `0.1 °C`,
+`ppm (mg/kg)`, `gal`, `oz`, `cal` and `pH`. A raised dot between two digits only multiplies before a
+power of ten, as in `2·10³`.
 
 - **Prefixes:** a f p n µ (or u) m c d da h k M G T
 - **Units that take them:** g m s A K mol cd L (or l) M kat Hz rad N Pa bar Torr J cal_th cal_it eV W

@@ -22,6 +22,12 @@ pub fn first_doubt(text: [u8], tokens: [Token]) -> Fault? {
     written = token.spelling(text)
     if written is ['1', '0', 'e' | 'E', ..] { return Fault(:ambiguous, token.span, ten_advice) }
 
+    // In "2e10^6", the e may be meant for "times".
+    if tokens.get(at + 1) is some(Token { kind: :power(_), span })
+        and (written.has('e') or written.has('E')) {
+      return Fault(:ambiguous, span, exponent_advice)
+    }
+
     [sign, next, ..] = tokens[at + 1..] else continue
     if next.kind is not :number(_) { continue }
 
@@ -72,6 +78,9 @@ fn closes_number(rest: [Token]) -> Bool {
 }
 
 const ten_advice = "this could be a power of ten or a multiple; write 10^9, 10.0e9 or 10 * 9"
+
+const exponent_advice =
+  "this could raise the whole number or just its end; write 2e6, 2×10^6 or (2e3)^2"
 
 const point_advice = "this could be a decimal point or a product; write 2.5 or 2 * 5"
 

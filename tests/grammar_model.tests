@@ -20,6 +20,7 @@ table Piece   | text: Str {
   five        | "5"
   ten         | "10"
   hundred     | " 100"
+  scientific  | " 2e3"
 }
 
 // The other pieces only differ from these in how a number or a sign is spelled.
@@ -27,7 +28,7 @@ const plain_pieces: List<Piece> = Piece.all.filter(piece => Int(piece) <= Int(Pi
 
 type Verdict = alone(Span) | compound(List<(Span, Int)>) | refused(Reason, Span)
 
-fn Piece.is_number(self) -> Bool { self is :number | :five | :ten | :hundred }
+fn Piece.is_number(self) -> Bool { self is :number | :five | :ten | :hundred | :scientific }
 fn Piece.is_atom(self) -> Bool { self is :name | :spaced_name or @is_number() }
 fn Piece.opens(self) -> Bool { self is :open | :spaced_open }
 fn Piece.is_power(self) -> Bool { self is :cubed | :inverted }
@@ -93,7 +94,7 @@ fn objection(pieces: [Piece], at: Int) -> Reason? {
   match piece {
     :minus => :bad_syntax
     :close => if enclosing(pieces, at) is none { :bad_syntax } else { none }
-    :number | :five | :ten | :hundred => :ambiguous
+    :number | :five | :ten | :hundred | :scientific => :ambiguous
     :cubed | :inverted if previous.is_power() => :ambiguous
     :cubed => none
     :inverted => if follows_count(pieces, at - 1) { :ambiguous } else { none }
@@ -132,7 +133,10 @@ fn is_star_for_power(pieces: [Piece], at: Int) -> Bool {
 }
 
 fn could_be_inside_number(pieces: [Piece], at: Int) -> Bool {
-  is_bracketed_number(pieces, at) or is_raised_point(pieces, at) or is_star_for_power(pieces, at)
+  is_bracketed_number(pieces, at)
+    or is_raised_point(pieces, at)
+    or is_star_for_power(pieces, at)
+    or (pieces.get(at - 1) is some(:scientific) and has_power(pieces, at))
 }
 
 fn first_objection(pieces: [Piece]) -> Verdict? {

@@ -35,6 +35,7 @@ table Mistake    | lead: Str       | spot: Str     | trail: Str | reason: Reason
   two_numbers    | "(1 "           | "500"         | " mL)¹"    | :ambiguous
   starred_ten    | "(10"           | "*"           | "9/L)¹"    | :ambiguous
   ten_exponent   | "("             | "10E9"        | "/L)¹"     | :ambiguous
+  power_after_e  | "(2e10"         | "^6"          | "/L)¹"     | :ambiguous
   raised_point   | "(1"            | "·"           | "73 m²)¹"  | :ambiguous
   point_in_power | "kg^-0"         | "⋅"           | "75"       | :ambiguous
   uncertainty    | "(28.09"        | "("           | "3) g)¹"   | :ambiguous
