@@ -188,6 +188,9 @@ static void *read_huge_texts(void *lab) {
   expect_refusal(lab, repeated("m (", 300000, "m"), labunits_Reason_out_of_range);
   expect_refusal(lab, repeated("9", 1000000, "m"), labunits_Reason_out_of_range);
   expect_refusal(lab, repeated("in*", 300000, "m"), labunits_Reason_out_of_range);
+  expect_refusal(lab, repeated("10^3·", 170000, "5"), labunits_Reason_ambiguous);
+  expect_refusal(lab, repeated("(2e3)^2*", 130000, "2e3^2"), labunits_Reason_ambiguous);
+  expect_refusal(lab, repeated("100*", 250000, "100 mL⁻¹"), labunits_Reason_ambiguous);
   expect_refusal(lab, repeated("µ", 500000, "m"), labunits_Reason_unknown_unit);
   return NULL;
 }
@@ -337,6 +340,17 @@ static void a_base_gets_no_prefixes_unless_asked(labunits_Registry *lab) {
   labunits_drop_Problem(&problem);
 }
 
+static void a_power_gets_no_prefixes_and_leaves_its_name_free(labunits_Registry *lab) {
+  labunits_Bytes name = bytes("m3"), cube = bytes("m^3");
+  expect_blame(labunits_Registry_define(lab, name, cube, labunits_Prefixes_with_prefixes), labunits_Input_name, 0, 2);
+  expect_blame(labunits_Registry_define_base(lab, name, labunits_Prefixes_with_prefixes), labunits_Input_name, 0, 2);
+  CHECK(labunits_Registry_define(lab, name, cube, labunits_Prefixes_without_prefixes).kind == labunits_NothingOrProblem_ok);
+
+  labunits_Problem problem = refused(lab, "cm3", "m3");
+  CHECK(problem.reason == labunits_Reason_unknown_unit && problem.input == labunits_Input_from);
+  labunits_drop_Problem(&problem);
+}
+
 int main(void) {
   a_converter_outlives_its_registry();
 
@@ -356,5 +370,6 @@ int main(void) {
   a_lab_can_have_many_units(&lab);
   a_refused_scale_blames_its_argument_and_leaves_the_name_free(&lab);
   a_base_gets_no_prefixes_unless_asked(&lab);
+  a_power_gets_no_prefixes_and_leaves_its_name_free(&lab);
   labunits_drop_Registry(&lab);
 }
