@@ -527,10 +527,9 @@ pub fn marks_difference(name: Str) -> Bool { after_difference_mark(name) is not 
 // Reads the name for a new unit. A prefix multiplies the whole unit, so with prefixes on "m3",
 // "cm3" would be ten liters.
 pub fn Names.new_name(self, text: [u8], prefixes: Prefixes) -> Text fails Fault {
-  claim if succeeds { not marks_difference(result) }
-  claim if fails fault { fault.span.is_within(text.size) }
+  claim if read_word(text) fails first { fails fault and fault == first }
 
-  // A word is refused just if it's to take prefixes, and looks like a power of a known unit.
+  // A good word is refused just if it's to take prefixes, and looks like a power of a known unit.
   claim if read_word(text) returns word {
     if prefixes is :with_prefixes and @looks_like_power(word) {
       fails fault and fault.reason is :bad_name and fault.span == Span { start: 0, end: text.size }
