@@ -163,6 +163,8 @@ power of ten, as in `2·10³`.
 - With no name before it, only a number that's written as just `100` is refused before a unit with a
   negative power. So `250 mL⁻¹` is 250 per mL, and a scale's zero of `100 s⁻¹` is 100 per second. For
   counts per 250 mL, write `(250 mL)⁻¹`.
+- A name is only checked against the units that are known when it's defined. So `px2` can take prefixes
+  if it's defined before `px`, and then `cpx2` is a hundredth of it.
 - Each slash divides, so `mV/g/L` isn't `mV/(g/L)`.
 - `1.19(2%)` and `mol %` are products, and `Mg/L` is megagrams per liter.
 - Units side by side multiply, so a remark with no parentheses is taken for a factor. `ppm mg/kg` is

@@ -1,5 +1,8 @@
 # Reviews
 
+The bugs in the two reviews of 2027-01-06 are fixed, and the owner has settled their questions.
+README.md and NOTES.md give the rules that hold today.
+
 ## 2027-01-06, at 6906a7d
 
 ### Bugs, worst first
