@@ -1,16 +1,4 @@
-fn convert(reading: F64, from: Str, to: Str) -> F64 {
-  Registry.new().converter(from, to).convert(reading)
-}
-
-// Returns the reason for a refusal, the input at fault and the text at its spot.
-fn refusal(from: Str, to: Str) -> Text {
-  _ = Registry.new().converter(from, to) catch e {
-    text = if e.input is :from { from } else { to }
-    return "{e.reason} in {e.input} at {text[e.span.start..e.span.end]}"
-  }
-
-  "accepted"
-}
+import ./tests/helpers { convert, definition_refusal, refusal, summary, try_defining }
 
 // The factors are from NIST Special Publication 811, appendix B, which gives seven digits.
 const published: List<(Text, Text, F64)> = [
@@ -116,31 +104,31 @@ test "a factor is rounded only once, so these are exact" {
 
 test refusal {
   "mbar", "psi"     => "accepted"
-  "mbar", "mL/min"  => "different_things in to at mL/min"
-  "lb/in^2", "psi"  => "different_things in to at psi"
-  "rad/s", "Hz"     => "different_things in to at Hz"
-  "g/L", "mM"       => "different_things in to at mM"
-  "mL/mn", "L/s"    => "unknown_unit in from at mn"
-  "mL/min", "L/(s"  => "bad_syntax in to at ("
-  "1e200", "1e-200" => "out_of_range in to at 1e-200"
+  "mbar", "mL/min"  => "different_things in to at 0..6"
+  "lb/in^2", "psi"  => "different_things in to at 0..3"
+  "rad/s", "Hz"     => "different_things in to at 0..2"
+  "g/L", "mM"       => "different_things in to at 0..2"
+  "mL/mn", "L/s"    => "unknown_unit in from at 3..5"
+  "mL/min", "L/(s"  => "bad_syntax in to at 2..3"
+  "1e200", "1e-200" => "out_of_range in to at 0..6"
 }
 
 test "a number isn't left above the line when its unit may take it below" {
-  expect refusal("mg·100 mL⁻¹", "mg/dL") == "ambiguous in from at ⁻¹"
-  expect refusal("mL/min", "mL*min^-1*1.73 m^-2") == "ambiguous in to at ^-2"
+  expect refusal("mg·100 mL⁻¹", "mg/dL") == "ambiguous in from at 10..15"
+  expect refusal("mL/min", "mL*min^-1*1.73 m^-2") == "ambiguous in to at 16..19"
 }
 
 test "one number isn't read as a product of its parts" {
-  expect refusal("10*9/L", "10^9/L") == "ambiguous in from at *"
-  expect refusal("10^9/L", "10E9/L") == "ambiguous in to at 10E9"
-  expect refusal("28.0855(3) g/mol", "g/mol") == "ambiguous in from at ("
-  expect refusal("mL/min/(1·73 m²)", "mL/min/m^2") == "ambiguous in from at ·"
-  expect zero_refusal("1 (1/2) K") == "ambiguous in zero at ("
+  expect refusal("10*9/L", "10^9/L") == "ambiguous in from at 2..3"
+  expect refusal("10^9/L", "10E9/L") == "ambiguous in to at 0..4"
+  expect refusal("28.0855(3) g/mol", "g/mol") == "ambiguous in from at 7..8"
+  expect refusal("mL/min/(1·73 m²)", "mL/min/m^2") == "ambiguous in from at 9..11"
+  expect definition_refusal("probe", :scale("K", "1 (1/2) K")) == "ambiguous in zero at 2..3"
 }
 
 test "a remark in parentheses isn't taken for a factor" {
-  expect refusal("ppm (mg/kg)", "ppm") == "ambiguous in from at ("
-  expect refusal("N", "kg (m/s^2)") == "ambiguous in to at ("
+  expect refusal("ppm (mg/kg)", "ppm") == "ambiguous in from at 4..5"
+  expect refusal("N", "kg (m/s^2)") == "ambiguous in to at 3..4"
 
   remarked = each("ppm (mg/kg)", "mg/kg (ppm)", "mL (at 25 °C)")
   expect Registry.new().converter(remarked, "ppm") fails problem
@@ -157,17 +145,17 @@ test "parentheses multiply with a power or a sign" {
 test "the limits on a unit are where the notes say" {
   expect refusal("2^4095", "2^4094") == "accepted"
   expect refusal("2^-4095", "2^-4094") == "accepted"
-  expect refusal("2^4096", "1") == "out_of_range in from at 2"
-  expect refusal("2^4095*3", "1") == "out_of_range in from at 3"
+  expect refusal("2^4096", "1") == "out_of_range in from at 0..1"
+  expect refusal("2^4095*3", "1") == "out_of_range in from at 7..8"
   expect refusal("3^2584", "3^2583") == "accepted"
-  expect refusal("3^2585", "1") == "out_of_range in from at 3"
+  expect refusal("3^2585", "1") == "out_of_range in from at 0..1"
   expect refusal("1e1233", "1e1232") == "accepted"
-  expect refusal("2e1233", "1") == "out_of_range in from at 2e1233"
+  expect refusal("2e1233", "1") == "out_of_range in from at 0..6"
   expect refusal("m^2147483646*m", "m^2147483647") == "accepted"
   expect refusal("s^-2147483647/s", "s^-2147483648") == "accepted"
   expect refusal("1e308 m", "m") == "accepted"
   expect refusal("m", "1e307 m") == "accepted"
-  expect refusal(each("1e309 m", "1e-308 m"), "m") == "out_of_range in to at m"
+  expect refusal(each("1e309 m", "1e-308 m"), "m") == "out_of_range in to at 0..1"
 }
 
 test "a batch is converted like its readings, one by one" (readings: List<F64>) {
@@ -207,14 +195,14 @@ test "inside a compound unit, a scale is a difference" {
 test "a level never converts to or from a difference" {
   level = each("°C", "°F", "K", "mK", "°R", "(°C)")
   difference = each("Δ°C", "ΔK", "delta_degF", "°C^1", "°C*s/s", "0.1 Δ°C", "J/(J/K)")
-  expect refusal(level, difference) == "level_and_difference in to at {difference}"
-  expect refusal(difference, level) == "level_and_difference in to at {level}"
+  expect refusal(level, difference) == "level_and_difference in to at 0..{difference.size}"
+  expect refusal(difference, level) == "level_and_difference in to at 0..{level.size}"
 }
 
 test "a number times a scale could be a level or a difference" {
-  expect refusal("0.1 °C", "0.1 °F") == "ambiguous in from at °C"
-  expect refusal("Δ°F", "°C/10") == "ambiguous in to at °C"
-  expect refusal("0.1 K", "ΔK") == "ambiguous in from at K"
+  expect refusal("0.1 °C", "0.1 °F") == "ambiguous in from at 4..7"
+  expect refusal("Δ°F", "°C/10") == "ambiguous in to at 0..3"
+  expect refusal("0.1 K", "ΔK") == "ambiguous in from at 4..5"
   expect Registry.new().converter("10 mK", "K") fails problem
     and problem.message.ends_with("; write ΔmK for a difference, or define a scale for a level")
 }
@@ -242,7 +230,7 @@ test "it can be a scale's step, but not a unit's definition" {
 
 test "a difference mark needs a unit" {
   text = each("Δ", "ΔΔK", "delta_", "mΔK")
-  expect refusal(text, "ΔK") == "unknown_unit in from at {text}"
+  expect refusal(text, "ΔK") == "unknown_unit in from at 0..{text.size}"
 }
 
 test "fractions of different things don't convert" {
@@ -252,7 +240,7 @@ test "fractions of different things don't convert" {
     ("cm^3/m^3", "volume", "mg kg⁻¹", "mass"),
   ] {
     contrast = "{from} is a fraction by {from_kind}, but {to} is a fraction by {to_kind}"
-    expect refusal(from, to) == "different_things in to at {to}"
+    expect refusal(from, to) == "different_things in to at 0..{to.size}"
     expect Registry.new().converter(from, to) fails problem
       and problem.message == "can't convert {from} to {to}: {contrast}"
   }
@@ -284,7 +272,8 @@ test "a lab's units work like the built-in ones" {
   expect lab.converter("kdrop", "mL") fails Problem { reason: :unknown_unit, .. }
 
   // Another registry doesn't have it.
-  expect refusal("drop", "mL") == "unknown_unit in from at drop"
+  expect Registry.new().converter("drop", "mL") fails problem
+    and summary(problem) == "unknown_unit in from at 0..4"
 }
 
 test "things that a lab counts don't convert to each other, or to plain numbers" {
@@ -315,44 +304,38 @@ test "a second name for a scale is still a level, and one for a change in it is 
   expect lab.converter("notch", "°F") fails Problem { reason: :level_and_difference, .. }
 }
 
-// Also checks that a refused definition leaves the registry as it was.
-fn definition_refusal(name: Str, definition: Str, prefixes: Prefixes) -> Text {
-  var lab = Registry.new()
-  lab.define(name, definition, prefixes) catch e {
-    return if lab == Registry.new() { "{e.reason} in {e.input}" } else { "changed" }
+test definition_refusal {
+  "psi", :unit("bar", :without_prefixes)     => "name_taken in name at 0..3"
+  "mm", :unit("mmol", :without_prefixes)     => "name_taken in name at 0..2"
+  "t", :unit("1000 kg", :with_prefixes)      => "name_taken in name at 0..1"
+  "t", :unit("1000 kg", :without_prefixes)   => "accepted"
+  "", :unit("m", :without_prefixes)          => "bad_name in name at 0..0"
+  "2x", :unit("m", :without_prefixes)        => "bad_name in name at 0..2"
+  "big drop", :unit("mL", :without_prefixes) => "bad_name in name at 0..8"
+  "delta_T", :unit("K", :without_prefixes)   => "bad_name in name at 0..7"
+  "loop", :unit("2 loop", :without_prefixes) => "unknown_unit in definition at 2..6"
+  "nothing", :unit("0 m", :without_prefixes) => "out_of_range in definition at 0..1"
+}
+
+test "a taken name is refused with the spelling that clashes" {
+  for (name, message) in [
+    ("psi", `"psi" is already a unit`),
+    ("t", `"t" can't take prefixes, since "ft" is already a unit`),
+    ("elta_K", `"elta_K" can't take prefixes, since "delta_K" means a difference`),
+  ] {
+    expect try_defining(name, :unit("m", :with_prefixes)) fails problem
+      and problem.reason is :name_taken
+      and problem.message == message
   }
 
-  "accepted"
-}
-
-test definition_refusal {
-  "psi", "bar", :without_prefixes     => "name_taken in name"
-  "mm", "mmol", :without_prefixes     => "name_taken in name"
-  "t", "1000 kg", :with_prefixes      => "name_taken in name"
-  "t", "1000 kg", :without_prefixes   => "accepted"
-  "", "m", :without_prefixes          => "bad_name in name"
-  "2x", "m", :without_prefixes        => "bad_name in name"
-  "big drop", "mL", :without_prefixes => "bad_name in name"
-  "delta_T", "K", :without_prefixes   => "bad_name in name"
-  "loop", "2 loop", :without_prefixes => "unknown_unit in definition"
-  "nothing", "0 m", :without_prefixes => "out_of_range in definition"
-}
-
-fn clash(name: Str, prefixes: Prefixes) -> Text {
-  var lab = Registry.new()
-  lab.define(name, "m", prefixes) catch e { return "{e.reason}: {e.message}" }
-  "accepted"
-}
-
-test clash {
-  "psi", :with_prefixes       => `name_taken: "psi" is already a unit`
-  "t", :with_prefixes         => `name_taken: "t" can't take prefixes, since "ft" is already a unit`
-  "elta_K", :with_prefixes    => `name_taken: "elta_K" can't take prefixes, since "delta_K" means a difference`
-  "elta_K", :without_prefixes => "accepted"
+  expect try_defining("elta_K", :unit("m", :without_prefixes)) succeeds
 }
 
 test "no name can be taken for the exponent of the number before it" {
-  expect definition_refusal(each("E2", "e0", "e9x"), "7", :without_prefixes) == "bad_name in name"
+  for exponent in ["E2", "e0", "e9x"] {
+    expect definition_refusal(exponent, :unit("7", :without_prefixes))
+      == "bad_name in name at 0..{exponent.size}"
+  }
 
   var lab = Registry.new()
   name = each("e", "E", "E_2", "ex2")
@@ -396,29 +379,24 @@ test "a scale's zero may be on another scale, and below that one's zero" {
   expect lab.converter("count", "°C").convert(800.0) == 10.0
 }
 
-fn zero_refusal(zero: Str) -> Text {
-  var lab = Registry.new()
-  lab.define_scale("probe", "K", zero) catch e {
-    return "{e.reason} in {e.input} at {zero[e.span.start..e.span.end]}"
+test "a scale's zero is a number and then a level that measures what its step does" {
+  for (zero, expected) in [
+    ("20°C", "accepted"),
+    ("20 (°C)", "accepted"),
+    ("20 K (%)", "ambiguous in zero at 5..6"),
+    ("20 psi", "different_things in zero at 0..6"),
+    ("20 Δ°C", "level_and_difference in zero at 0..8"),
+    ("20 °C/10", "level_and_difference in zero at 0..9"),
+    ("20 °X", "unknown_unit in zero at 3..6"),
+    ("1 200 K", "ambiguous in zero at 2..5"),
+    ("°C", "bad_syntax in zero at 0..3"),
+    ("-20", "bad_syntax in zero at 0..3"),
+    ("", "bad_syntax in zero at 0..0"),
+    ("1e1233 K", "accepted"),
+    ("1e1233 kK", "out_of_range in zero at 0..9"),
+  ] {
+    expect definition_refusal("probe", :scale("K", zero)) == expected
   }
-
-  "accepted"
-}
-
-test zero_refusal {
-  "20°C"      => "accepted"
-  "20 (°C)"   => "accepted"
-  "20 K (%)"  => "ambiguous in zero at ("
-  "20 psi"    => "different_things in zero at 20 psi"
-  "20 Δ°C"    => "level_and_difference in zero at 20 Δ°C"
-  "20 °C/10"  => "level_and_difference in zero at 20 °C/10"
-  "20 °X"     => "unknown_unit in zero at °X"
-  "1 200 K"   => "ambiguous in zero at 200"
-  "°C"        => "bad_syntax in zero at °C"
-  "-20"       => "bad_syntax in zero at -20"
-  ""          => "bad_syntax in zero at "
-  "1e1233 K"  => "accepted"
-  "1e1233 kK" => "out_of_range in zero at 1e1233 kK"
 }
 
 test "an offset that a double can't hold is refused" {

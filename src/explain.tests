@@ -1,16 +1,4 @@
-import ./converter { Converter }
-
-fn why(from: Str, to: Str) -> Text {
-  source = starter.read(from) catch fault { return fault.message }
-  target = starter.read(to) catch fault { return fault.message }
-  _ = Converter.between(source, target) catch mismatch {
-    problem =
-      explain(mismatch, Typed { text: from, unit: source }, Typed { text: to, unit: target }, [])
-    return problem.message.trim_prefix("can't convert {from} to {to}: ")
-  }
-
-  "accepted"
-}
+import ../tests/helpers { why }
 
 test "a mismatch names what each unit measures" {
   expect why("mbar", "mL/min") == "mbar measures pressure, but mL/min measures volume flow"

@@ -1,4 +1,5 @@
 import ./starter { starter }
+import ../tests/helpers { summary }
 
 // This is why no chain of conversions leads from a temperature to a change in one.
 test "every starter unit of temperature is a level, and no other is" {
@@ -57,11 +58,9 @@ test "the starter names are just those that README.md lists" {
   expect listed.difference(known).is_empty()
 }
 
-// Returns the reason for refusing a fact, and the text at its spot.
+// Reads one fact by itself. If it's accepted, it has to mean what the same unit text does.
 fn fact_refusal(text: Str) -> Text {
-  unit = starter.read_fact(text) catch fault {
-    return "{fault.reason} at {text[fault.span.start..fault.span.end]}"
-  }
+  unit = starter.read_fact(text) catch fault { return summary(fault.located(:first_fact, text)) }
 
   expect unit == starter.read(text)
   "accepted"
@@ -75,17 +74,17 @@ test fact_refusal {
   "10 Δ°C"           => "accepted"
   "10 mV/°C"         => "accepted"
   "1/(25 °C)"        => "accepted"
-  ""                 => "bad_syntax at "
-  "g/mol"            => "bad_syntax at g/mol"
-  "°C"               => "bad_syntax at °C"
-  "g*180.16/mol"     => "bad_syntax at g*180.16/mol"
-  "(180.16 g)/mol"   => "bad_syntax at (180.16 g)/mol"
-  "/2"               => "bad_syntax at /2"
-  "-5 g"             => "bad_syntax at -5 g"
-  "0 g/mol"          => "out_of_range at 0"
-  "180.16 g/mool"    => "unknown_unit at mool"
-  "5 g/100 mL"       => "ambiguous at mL"
-  "25 °C"            => "ambiguous at °C"
+  ""                 => "bad_syntax in first_fact at 0..0"
+  "g/mol"            => "bad_syntax in first_fact at 0..5"
+  "°C"               => "bad_syntax in first_fact at 0..3"
+  "g*180.16/mol"     => "bad_syntax in first_fact at 0..12"
+  "(180.16 g)/mol"   => "bad_syntax in first_fact at 0..14"
+  "/2"               => "bad_syntax in first_fact at 0..2"
+  "-5 g"             => "bad_syntax in first_fact at 0..4"
+  "0 g/mol"          => "out_of_range in first_fact at 0..1"
+  "180.16 g/mool"    => "unknown_unit in first_fact at 9..13"
+  "5 g/100 mL"       => "ambiguous in first_fact at 8..10"
+  "25 °C"            => "ambiguous in first_fact at 3..6"
 }
 
 test "a fact can't be a level" {

@@ -1,15 +1,13 @@
+import ../tests/helpers { summary }
+
 fn kinds(text: Str) -> List<Kind> { split(text).map(token => token.kind) }
 
 fn number(digits: u64, exponent: Int) -> Kind {
   :number(Ratio.from_decimal(Nat.from_u64(digits), exponent) else panic("it's small"))
 }
 
-// Returns the reason for a refusal, and the text at its spot.
-fn refusal(text: [u8]) -> Text {
-  _ = split(text) catch fault {
-    return "{fault.reason} at {printable(text[fault.span.start..fault.span.end])}"
-  }
-
+fn split_refusal(text: [u8]) -> Text {
+  _ = split(text) catch fault { return summary(fault.located(:from, text)) }
   "accepted"
 }
 
@@ -33,18 +31,18 @@ test "numbers are read exactly" {
   expect kinds("5eV") == [number(5, 0), :name("eV")]
 }
 
-test refusal {
-  "1,5 m"           => "bad_syntax at ,"
-  "N.m"             => "bad_syntax at ."
-  "m^"              => "bad_syntax at ^"
-  "m^x"             => "bad_syntax at ^"
-  "m⁻"              => "bad_syntax at ⁻"
-  "Hz^0.5"          => "bad_syntax at ^0.5"
-  "Hz^(1/2)"        => "bad_syntax at ^(1/2"
+test split_refusal {
+  "1,5 m"           => "bad_syntax in from at 1..2"
+  "N.m"             => "bad_syntax in from at 1..2"
+  "m^"              => "bad_syntax in from at 1..2"
+  "m^x"             => "bad_syntax in from at 1..2"
+  "m⁻"              => "bad_syntax in from at 1..4"
+  "Hz^0.5"          => "bad_syntax in from at 2..6"
+  "Hz^(1/2)"        => "bad_syntax in from at 2..7"
   "m^2147483647"    => "accepted"
-  "m^2147483648"    => "out_of_range at ^2147483648"
-  "1e99999 m"       => "out_of_range at 1e99999"
-  "1e99999999999 m" => "out_of_range at 1e99999999999"
+  "m^2147483648"    => "out_of_range in from at 1..12"
+  "1e99999 m"       => "out_of_range in from at 0..7"
+  "1e99999999999 m" => "out_of_range in from at 0..13"
 }
 
 test "a degree sign in Latin-1 is refused at its byte" {
@@ -105,11 +103,11 @@ test "a number or a power ends where it should" {
   expect kinds("²⁻³") == [:power(2), :power(-3)]
   expect kinds("²3") == [:power(2), number(3, 0)]
   expect kinds("^2³") == [:power(2), :power(3)]
-  expect refusal("m^+-2") == "bad_syntax at ^+"
-  expect refusal("m^(2") == "bad_syntax at ^(2"
-  expect refusal("m^()") == "bad_syntax at ^()"
-  expect refusal("m⁻⁻¹") == "bad_syntax at ⁻"
-  expect refusal("5. m") == "bad_syntax at ."
+  expect split_refusal("m^+-2") == "bad_syntax in from at 1..3"
+  expect split_refusal("m^(2") == "bad_syntax in from at 1..4"
+  expect split_refusal("m^()") == "bad_syntax in from at 1..4"
+  expect split_refusal("m⁻⁻¹") == "bad_syntax in from at 1..4"
+  expect split_refusal("5. m") == "bad_syntax in from at 1..2"
 }
 
 // Returns the tokens that one character is by itself, or none if it should be refused.

@@ -1,10 +1,17 @@
 // Converts with facts, by the cases that the lab gave and some at their edges.
 
 import ../labunits { Registry }
+import ./helpers { converter_for, refusal, sample_lab, why }
 
 // Returns the converted reading to ten digits, and then what each fact did.
-fn logged(lab: Registry, reading: F64, from: Str, to: Str, facts: [Str]) -> Text {
-  converter = lab.converter_with_facts(from, to, facts.map(fact => fact.bytes))
+fn logged(
+  reading: F64,
+  from: Str,
+  to: Str,
+  facts: List<Text>,
+  lab: Registry = Registry.new(),
+) -> Text {
+  converter = converter_for(lab, from, to, :facts(facts))
   converted = converter.convert(reading)
   var line = converted.to_fixed(if converted < 10.0 { 9 } else { 8 })
   for at in 0..facts.size {
@@ -15,27 +22,7 @@ fn logged(lab: Registry, reading: F64, from: Str, to: Str, facts: [Str]) -> Text
   line
 }
 
-fn convert(reading: F64, from: Str, to: Str, facts: [Str]) -> Text {
-  logged(Registry.new(), reading, from, to, facts)
-}
-
-fn refusal(from: Str, to: Str, facts: [Str]) -> Text {
-  _ = Registry.new().converter_with_facts(from, to, facts.map(fact => fact.bytes)) catch e {
-    return "{e.reason} in {e.input} at {e.span.start}..{e.span.end}"
-  }
-
-  "accepted"
-}
-
-fn why(from: Str, to: Str, facts: [Str]) -> Text {
-  _ = Registry.new().converter_with_facts(from, to, facts.map(fact => fact.bytes)) catch e {
-    return e.message.trim_prefix("can't convert {from} to {to}: ")
-  }
-
-  "accepted"
-}
-
-test convert {
+test logged {
   90.0, "mg/dL", "mmol/L", ["180.16 g/mol"]             => "4.995559503 divided"
   5.0, "mM", "mg/dL", ["180.16 g/mol"]                  => "90.08000000 multiplied"
   90.0, "mg/dL", "mmol/L", ["1 mol/(180.16 g)"]         => "4.995559503 multiplied"
@@ -53,28 +40,28 @@ test convert {
 test "a fact can be a lab's unit, and holds for its converter alone" {
   var lab = Registry.new()
   lab.define("ethanol", "0.789 g/mL", :without_prefixes)
-  expect logged(lab, 120.0, "mL/min", "g/s", ["1 ethanol"]) == "1.578000000 multiplied"
-  expect logged(lab, 90.0, "mg/dL", "mmol/L", ["180.16 g/mol"]) == "4.995559503 divided"
+  expect logged(120.0, "mL/min", "g/s", ["1 ethanol"], lab) == "1.578000000 multiplied"
+  expect logged(90.0, "mg/dL", "mmol/L", ["180.16 g/mol"], lab) == "4.995559503 divided"
   expect lab.converter("mg/dL", "mmol/L") fails e and e.reason is :different_things
   expect lab.converter_with_facts("mg/dL", "mmol/L", []) fails e and e.reason is :different_things
 }
 
 test "a scale in a compound fact is a difference, even where a gas's temperature was meant" {
   gas_constant = "8.314 J/(mol*K)"
-  expect convert(1.0, "ppm", "umol/m^3", [each("1 atm/(25 °C)", "1 atm/(25 ΔK)"), gas_constant])
+  expect logged(1.0, "ppm", "umol/m^3", [each("1 atm/(25 °C)", "1 atm/(25 ΔK)"), gas_constant])
     == "487.49097907 multiplied divided"
-  expect convert(1.0, "ppm", "umol/m^3", ["1 atm/(298.15 K)", gas_constant])
+  expect logged(1.0, "ppm", "umol/m^3", ["1 atm/(298.15 K)", gas_constant])
     == "40.87631889 multiplied divided"
 }
 
 test "a temperature as a fact is refused, with the advice to give it in kelvins" {
-  gas: List<Str> = ["1 atm", "8.314 J/(mol*K)"]
-  expect refusal("ppm", "umol/m^3", gas + ["25 °C"]) == "ambiguous in third_fact at 3..6"
-  expect refusal("ppm", "umol/m^3", gas + ["300 K"]) == "ambiguous in third_fact at 4..5"
-  expect why("ppm", "umol/m^3", gas + [each("25 °C", "300 K")])
+  gas: List<Text> = ["1 atm", "8.314 J/(mol*K)"]
+  expect refusal("ppm", "umol/m^3", :facts(gas + ["25 °C"])) == "ambiguous in third_fact at 3..6"
+  expect refusal("ppm", "umol/m^3", :facts(gas + ["300 K"])) == "ambiguous in third_fact at 4..5"
+  expect why("ppm", "umol/m^3", :facts(gas + [each("25 °C", "300 K")]))
     == "a fact can't be a level; Δ°C is only for a change, and an absolute temperature, "
       + "as in the gas law, has to be in kelvins, as in 298.15 ΔK"
-  expect convert(1.0, "ppm", "umol/m^3", gas + ["298.15 ΔK"])
+  expect logged(1.0, "ppm", "umol/m^3", gas + ["298.15 ΔK"])
     == "40.87631889 multiplied divided divided"
 }
 
@@ -90,7 +77,7 @@ test "a gauge's pressure as a fact is refused, with nothing about kelvins" {
 // Whether the example that ends a message, used as a fact, gives a gas's density at 25 °C.
 fn shows_room_temperature(message: Str) -> Bool {
   example = message.split_text(", as in ").last() else return false
-  convert(1.0, "ppm", "umol/m^3", ["1 atm", "8.314 J/(mol*K)", example]).starts_with("40.876")
+  logged(1.0, "ppm", "umol/m^3", ["1 atm", "8.314 J/(mol*K)", example]).starts_with("40.876")
 }
 
 test "every temperature, and no other level, is shown a fact that's right for the gas law" {
@@ -113,75 +100,75 @@ test "every temperature, and no other level, is shown a fact that's right for th
 }
 
 test refusal {
-  "%", "mol/L", ["36.46 g/mol"]                    => "different_things in to at 0..5"
-  "mg/dL", "mmol/L", ["180.16 g/mol", "1.03 g/mL"] => "fact_not_needed in second_fact at 0..9"
-  "ppm", "mg/kg", ["28.01 g/mol"]                  => "fact_not_needed in first_fact at 0..11"
-  "%", "mL/L", ["28.01 g/mol"]                     => "fact_not_needed in first_fact at 0..11"
-  "mg/dL", "mmol/L", ["180.16 g/mol", "10"]        => "ambiguous in to at 0..6"
-  "mL/min", "L/h", ["0.789 g/mL", "0.998 g/mL"]    => "ambiguous in to at 0..3"
-  "m", "ft", ["1"]                                 => "ambiguous in to at 0..2"
-  "mV", "°C", ["10 mV/°C"]                         => "level_and_difference in to at 0..3"
-  "K", "mV", ["10 mV/°C"]                          => "level_and_difference in to at 0..2"
-  "°C", "°F", ["1 s"]                              => "level_and_difference in to at 0..3"
-  "J/K", "J", ["10 °C"]                            => "ambiguous in first_fact at 3..6"
-  "g/kg", "mL/L", ["0.789 g/mL"]                   => "different_things in to at 0..4"
-  "g/kg", "mL/L", ["0.789 g/mL", "0.998 g/mL"]     => "different_things in to at 0..4"
-  "mmol/mol", "mg/L", ["1 kg/L"]                   => "different_things in to at 0..4"
-  "mmol/kg", "mL/L", ["46.07 g/mol"]               => "different_things in to at 0..4"
-  "mg/dL", "mmol/L", ["g/mol"]                     => "bad_syntax in first_fact at 0..5"
-  "mg/dL", "mmol/L", ["0 g/mol"]                   => "out_of_range in first_fact at 0..1"
-  "mg/dL", "mmol/L", ["1 kg/L", "180.16 g/mool"]   => "unknown_unit in second_fact at 9..13"
-  "g", "mol", ["1e400 g/mol"]                      => "out_of_range in to at 0..3"
+  "%", "mol/L", :facts(["36.46 g/mol"])                    => "different_things in to at 0..5"
+  "mg/dL", "mmol/L", :facts(["180.16 g/mol", "1.03 g/mL"]) => "fact_not_needed in second_fact at 0..9"
+  "ppm", "mg/kg", :facts(["28.01 g/mol"])                  => "fact_not_needed in first_fact at 0..11"
+  "%", "mL/L", :facts(["28.01 g/mol"])                     => "fact_not_needed in first_fact at 0..11"
+  "mg/dL", "mmol/L", :facts(["180.16 g/mol", "10"])        => "ambiguous in to at 0..6"
+  "mL/min", "L/h", :facts(["0.789 g/mL", "0.998 g/mL"])    => "ambiguous in to at 0..3"
+  "m", "ft", :facts(["1"])                                 => "ambiguous in to at 0..2"
+  "mV", "°C", :facts(["10 mV/°C"])                         => "level_and_difference in to at 0..3"
+  "K", "mV", :facts(["10 mV/°C"])                          => "level_and_difference in to at 0..2"
+  "°C", "°F", :facts(["1 s"])                              => "level_and_difference in to at 0..3"
+  "J/K", "J", :facts(["10 °C"])                            => "ambiguous in first_fact at 3..6"
+  "g/kg", "mL/L", :facts(["0.789 g/mL"])                   => "different_things in to at 0..4"
+  "g/kg", "mL/L", :facts(["0.789 g/mL", "0.998 g/mL"])     => "different_things in to at 0..4"
+  "mmol/mol", "mg/L", :facts(["1 kg/L"])                   => "different_things in to at 0..4"
+  "mmol/kg", "mL/L", :facts(["46.07 g/mol"])               => "different_things in to at 0..4"
+  "mg/dL", "mmol/L", :facts(["g/mol"])                     => "bad_syntax in first_fact at 0..5"
+  "mg/dL", "mmol/L", :facts(["0 g/mol"])                   => "out_of_range in first_fact at 0..1"
+  "mg/dL", "mmol/L", :facts(["1 kg/L", "180.16 g/mool"])   => "unknown_unit in second_fact at 9..13"
+  "g", "mol", :facts(["1e400 g/mol"])                      => "out_of_range in to at 0..3"
 }
 
 test "a fifth fact is out of range" {
-  facts = List<Str>.filled(each(5, 6, 100), "180.16 g/mol")
-  expect refusal("mg/dL", "mmol/L", facts) == "out_of_range in fifth_fact at 0..12"
+  facts = List<Text>.filled(each(5, 6, 100), "180.16 g/mol")
+  expect refusal("mg/dL", "mmol/L", :facts(facts)) == "out_of_range in fifth_fact at 0..12"
 }
 
 test "faulty texts are reported first, in order" {
-  expect refusal("x", "y", ["z"]) == "unknown_unit in from at 0..1"
-  expect refusal("°C", "y", ["z"]) == "unknown_unit in to at 0..1"
-  expect refusal("°C", "m", ["1 s", "1 x", "y"]) == "unknown_unit in second_fact at 2..3"
-  expect refusal("g/kg", "mL/L", ["1", "2", "x", "y"]) == "bad_syntax in third_fact at 0..1"
-  expect refusal("m", "m", ["1", "2", "3", "x", "5"]) == "bad_syntax in fourth_fact at 0..1"
+  expect refusal("x", "y", :facts(["z"])) == "unknown_unit in from at 0..1"
+  expect refusal("°C", "y", :facts(["z"])) == "unknown_unit in to at 0..1"
+  expect refusal("°C", "m", :facts(["1 s", "1 x", "y"])) == "unknown_unit in second_fact at 2..3"
+  expect refusal("g/kg", "mL/L", :facts(["1", "2", "x", "y"])) == "bad_syntax in third_fact at 0..1"
+  expect refusal("m", "m", :facts(["1", "2", "3", "x", "5"])) == "bad_syntax in fourth_fact at 0..1"
 }
 
 test "only the final factor is rounded, or has to be in range" {
   expect Registry.new().converter_with_facts("g", "A", ["0.1 s/g", "3 A/s"]).convert(1.0) == 0.3
-  huge: List<Str> = ["1e1200 s/g", "1e1200 m/s", "1e1200 m/mol", "2e-1200 A/mol"]
-  expect convert(1.0, "g", "A", huge) == "2.000000000 multiplied multiplied divided multiplied"
+  huge: List<Text> = ["1e1200 s/g", "1e1200 m/s", "1e1200 m/mol", "2e-1200 A/mol"]
+  expect logged(1.0, "g", "A", huge) == "2.000000000 multiplied multiplied divided multiplied"
 }
 
 test "an ambiguity shows two ways" {
-  expect why("mg/dL", "mmol/L", ["180.16 g/mol", "10"])
+  expect why("mg/dL", "mmol/L", :facts(["180.16 g/mol", "10"]))
     == "the facts fit in more than one way; you could divide by 180.16 g/mol and multiply by 10, "
       + "or else divide by 180.16 g/mol and divide by 10"
 }
 
 test "a mismatch names each quantity that would do as one more fact" {
-  expect why("%", "mol/L", ["36.46 g/mol"])
+  expect why("%", "mol/L", :facts(["36.46 g/mol"]))
     == "% is a plain number, but mol/L measures molar concentration; "
       + "with the facts, they still differ by a factor of mass per volume"
-  expect why("m", "m^3", ["2 m"]).ends_with(" by a factor of length, or of volume")
-  expect why("cd", "mol", ["2 m"]).ends_with("; the facts don't lead from one to the other")
-  expect why("mV", "ΔK", ["10 mV/C"]).ends_with("; for a temperature, write degC or degF")
+  expect why("m", "m^3", :facts(["2 m"])).ends_with(" by a factor of length, or of volume")
+  expect why("cd", "mol", :facts(["2 m"])).ends_with("; the facts don't lead from one to the other")
+  expect why("mV", "ΔK", :facts(["10 mV/C"])).ends_with("; for a temperature, write degC or degF")
 }
 
 test "a refused fraction says what's lacking" {
-  expect why("mmol/mol", "mg/L", ["1 kg/L"])
+  expect why("mmol/mol", "mg/L", :facts(["1 kg/L"]))
     == "mmol/mol is a fraction by amount of substance, "
       + "and no fact has amount of substance in what it measures"
-  expect why("mmol/kg", "mL/L", ["46.07 g/mol"])
+  expect why("mmol/kg", "mL/L", :facts(["46.07 g/mol"]))
     == "mL/L is a fraction by volume, and no fact has length in what it measures"
-  expect why("g/kg", "mM", [each("1 mol/L", "1 s")])
+  expect why("g/kg", "mM", :facts([each("1 mol/L", "1 s")]))
     .ends_with("g/kg is a fraction by mass, and no fact has mass in what it measures")
-  expect why("g/kg", "mL/L", ["0.789 g/mL"]) == why("g/kg", "mL/L", [])
+  expect why("g/kg", "mL/L", :facts(["0.789 g/mL"])) == why("g/kg", "mL/L", :facts([]))
 }
 
 test "other refusals name the text that's in the way" {
-  expect why("ppm", "%", [" 28.01\tg/mol\n"]) == "the fact 28.01 g/mol isn't needed"
-  expect why("mV", "°C", ["10 mV/°C"]).starts_with("°C is a level, and with a fact neither")
-  expect why("K", "mV", ["10 mV/°C"]).starts_with("K is a level, and with a fact neither")
-  expect why("J/K", "J", ["10 °C"]).starts_with("a fact can't be a level")
+  expect why("ppm", "%", :facts([" 28.01\tg/mol\n"])) == "the fact 28.01 g/mol isn't needed"
+  expect why("mV", "°C", :facts(["10 mV/°C"])).starts_with("°C is a level, and with a fact neither")
+  expect why("K", "mV", :facts(["10 mV/°C"])).starts_with("K is a level, and with a fact neither")
+  expect why("J/K", "J", :facts(["10 °C"])).starts_with("a fact can't be a level")
 }

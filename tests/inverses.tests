@@ -1,36 +1,9 @@
 // Converts to the inverse, by the cases that the lab gave and some at their edges.
 
 import ../labunits { Registry }
+import ./helpers { convert, refusal, why }
 
-fn new_lab() -> Registry {
-  var lab = Registry.new()
-  lab.define("drop", "0.05 mL", :without_prefixes)
-  lab.define("ppmv", "uL/L", :without_prefixes)
-  lab.define_base("cell", :with_prefixes)
-  lab.define_scale("psig", "psi", "14.696 psi")
-  lab.define_scale("psia", "psi", "0 psi")
-  lab
-}
-
-fn invert(reading: F64, from: Str, to: Str) -> F64 {
-  new_lab().inverse_converter(from, to).convert(reading)
-}
-
-fn refusal(from: Str, to: Str) -> Text {
-  _ = new_lab().inverse_converter(from, to) catch e {
-    return "{e.reason} in {e.input} at {e.span.start}..{e.span.end}"
-  }
-
-  "accepted"
-}
-
-fn why(from: Str, to: Str) -> Text {
-  _ = new_lab().inverse_converter(from, to) catch e {
-    return e.message.trim_prefix("can't convert {from} to {to}: ")
-  }
-
-  "accepted"
-}
+fn invert(reading: F64, from: Str, to: Str) -> F64 { convert(reading, from, to, :inverse) }
 
 test "the lab's long numbers are right to their ten digits" {
   expect invert(18.2, "MΩ·cm", "µS/cm").to_fixed(11) == "0.05494505495"
@@ -107,24 +80,24 @@ test "an inverse uses no facts" {
 }
 
 test refusal {
-  "psi", "mbar"                    => "different_things in to at 0..4"
-  "MΩ", "µS/cm"                    => "different_things in to at 0..6"
-  "rpm", "s"                       => "different_things in to at 0..1"
-  "cell/mL", " mL "                => "different_things in to at 0..4"
-  "°C", "°F"                       => "different_things in to at 0..3"
-  "s^2147483647", "s^-2147483647"  => "accepted"
-  "s^-2147483648", "s^-2147483648" => "different_things in to at 0..13"
-  "g/kg", "L/mL"                   => "different_things in to at 0..4"
-  "ppmv", "kg/g"                   => "different_things in to at 0..4"
-  "ppmv", "1/ppmv"                 => "accepted"
-  "ms", "Hzz"                      => "unknown_unit in to at 0..3"
-  "mss", "Hzz"                     => "unknown_unit in from at 0..3"
-  "°C", "1/Kk"                     => "unknown_unit in to at 2..4"
-  "0.1 °C", "1/K"                  => "ambiguous in from at 4..7"
-  "1e-200 s", "1e-200 Hz"          => "out_of_range in to at 0..9"
-  "1e200 s", "1e200 Hz"            => "out_of_range in to at 0..8"
-  "1e-308 s", "Hz"                 => "accepted"
-  "1e308 s", "Hz"                  => "out_of_range in to at 0..2"
+  "psi", "mbar", :inverse                    => "different_things in to at 0..4"
+  "MΩ", "µS/cm", :inverse                    => "different_things in to at 0..6"
+  "rpm", "s", :inverse                       => "different_things in to at 0..1"
+  "cell/mL", " mL ", :inverse                => "different_things in to at 0..4"
+  "°C", "°F", :inverse                       => "different_things in to at 0..3"
+  "s^2147483647", "s^-2147483647", :inverse  => "accepted"
+  "s^-2147483648", "s^-2147483648", :inverse => "different_things in to at 0..13"
+  "g/kg", "L/mL", :inverse                   => "different_things in to at 0..4"
+  "ppmv", "kg/g", :inverse                   => "different_things in to at 0..4"
+  "ppmv", "1/ppmv", :inverse                 => "accepted"
+  "ms", "Hzz", :inverse                      => "unknown_unit in to at 0..3"
+  "mss", "Hzz", :inverse                     => "unknown_unit in from at 0..3"
+  "°C", "1/Kk", :inverse                     => "unknown_unit in to at 2..4"
+  "0.1 °C", "1/K", :inverse                  => "ambiguous in from at 4..7"
+  "1e-200 s", "1e-200 Hz", :inverse          => "out_of_range in to at 0..9"
+  "1e200 s", "1e200 Hz", :inverse            => "out_of_range in to at 0..8"
+  "1e-308 s", "Hz", :inverse                 => "accepted"
+  "1e308 s", "Hz", :inverse                  => "out_of_range in to at 0..2"
 }
 
 test "no inverse leads to or from being at a temperature, or a scale with an offset" {
@@ -137,22 +110,26 @@ test "no inverse leads to or from being at a temperature, or a scale with an off
     ("psig", "1/psig"),
     ("psia", "1/psia"),
   ] {
-    expect refusal(level, inverse) == "level_and_difference in to at 0..{inverse.size}"
-    expect refusal(inverse, level) == "level_and_difference in to at 0..{level.size}"
+    expect refusal(level, inverse, :inverse) == "level_and_difference in to at 0..{inverse.size}"
+    expect refusal(inverse, level, :inverse) == "level_and_difference in to at 0..{level.size}"
   }
 }
 
 test "a mismatch says that one isn't the inverse of the other" {
   verdict = "so one isn't the inverse of the other"
-  expect why("psi", "mbar") == "psi measures pressure, and mbar measures pressure, {verdict}"
-  expect why("MΩ", "µS/cm") == "MΩ measures resistance, and µS/cm measures conductivity, {verdict}"
-  expect why("rpm", "s") == "rpm measures rotational speed, and s measures time, {verdict}"
-  expect why("C/min", "s/K").ends_with("{verdict}; for a temperature, write degC or degF")
+  expect why("psi", "mbar", :inverse)
+    == "psi measures pressure, and mbar measures pressure, {verdict}"
+  expect why("MΩ", "µS/cm", :inverse)
+    == "MΩ measures resistance, and µS/cm measures conductivity, {verdict}"
+  expect why("rpm", "s", :inverse)
+    == "rpm measures rotational speed, and s measures time, {verdict}"
+  expect why("C/min", "s/K", :inverse).ends_with("{verdict}; for a temperature, write degC or degF")
 }
 
 test "other refusals name what's in the way" {
-  expect why("g/kg", "L/mL") == "g/kg is a fraction by mass, but L/mL is a fraction by volume"
-  expect why("psig", "1/psi").starts_with("psig is a level on a scale with an offset")
-  expect why("1/K", "°C").starts_with("°C is a level on a scale with an offset")
-  expect why("K", "1/K").starts_with("K is a level, but 1/K is a difference")
+  expect why("g/kg", "L/mL", :inverse)
+    == "g/kg is a fraction by mass, but L/mL is a fraction by volume"
+  expect why("psig", "1/psi", :inverse).starts_with("psig is a level on a scale with an offset")
+  expect why("1/K", "°C", :inverse).starts_with("°C is a level on a scale with an offset")
+  expect why("K", "1/K", :inverse).starts_with("K is a level, but 1/K is a difference")
 }

@@ -2,6 +2,7 @@
 
 import ../labunits { Registry }
 import ../src/problem { Input, Problem, Reason, Span }
+import ./helpers { Definition, definition_refusal }
 
 // The good text has characters of one, two and three bytes, and each is one column wide.
 // Parentheses that may come after a space have a power, here and in the mistakes.
@@ -162,26 +163,18 @@ test "so is the first byte that isn't UTF-8" (earlier: Factors, later: Factors, 
     and problem.span == Span { start: before.size, end: before.size + 1 }
 }
 
-// Returns the reason and the spot for a refused name, which every kind of definition has to share.
-fn name_refusal(name: Str) -> Text {
-  var lab = Registry.new()
-  match each(0, 1, 2) {
-    0 => lab.define(name, "m", :without_prefixes)
-    1 => lab.define_base(name, :without_prefixes)
-    else => lab.define_scale(name, "K", "0 K")
-  } catch e {
-    return "{e.reason} in {e.input} at {name[e.span.start..e.span.end]}"
+test "every kind of definition refuses a name for the same reason, at the same spot" {
+  definition: Definition =
+    each(:unit("m", :without_prefixes), :base(:without_prefixes), :scale("K", "0 K"))
+  for (name, expected) in [
+    (" µm ", "name_taken in name at 0..5"),
+    ("big drop", "bad_name in name at 0..8"),
+    ("m/s", "bad_name in name at 0..3"),
+    ("Δx", "bad_name in name at 0..3"),
+    ("∆x", "bad_name in name at 0..4"),
+    ("µ#2", "bad_syntax in name at 2..3"),
+    ("%_x2", "accepted"),
+  ] {
+    expect definition_refusal(name, definition) == expected
   }
-
-  "accepted"
-}
-
-test name_refusal {
-  " µm "     => "name_taken in name at  µm "
-  "big drop" => "bad_name in name at big drop"
-  "m/s"      => "bad_name in name at m/s"
-  "Δx"       => "bad_name in name at Δx"
-  "∆x"       => "bad_name in name at ∆x"
-  "µ#2"      => "bad_syntax in name at #"
-  "%_x2"     => "accepted"
 }
