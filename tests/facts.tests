@@ -1,4 +1,4 @@
-// Converts with facts, by the cases that the lab gave and some at their edges.
+// Conversions through facts, such as a molar mass or a density.
 
 import ../labunits { Registry }
 import ./helpers { converter_for, refusal, sample_lab, why }

@@ -1,4 +1,4 @@
-// Compares conversions through facts with a plain model, which is written from the lab's request.
+// Compares conversions through facts with a plain model, which follows the rules in README.md.
 // Where several refusals apply, the model takes any of them.
 
 import ../labunits { Registry }
@@ -158,7 +158,7 @@ test "every order of the facts agrees with it, and gives the same factor to the 
   }
 }
 
-test "with no facts, the answer is that of the first way to ask" {
+test "with no facts, the answer is that of Registry.converter" {
   lab = new_lab()
   texts = sides.map(side => side.text) + ["°C", "mtr", "0.1 K", "1e400"]
   for from in texts {

@@ -1,7 +1,37 @@
-// Writes each kind of fraction in many ways, and under a lab's own names, and converts each to
-// each.
+// Fractions by mass, by volume and by amount of substance. After a few plain cases, each kind is
+// written in many ways, and under a lab's own names, and each is converted to each.
 
 import ../labunits { Registry }
+import ./helpers { convert, refusal }
+
+test "fractions of different things don't convert" {
+  for (from, from_kind, to, to_kind) in [
+    ("g/kg", "mass", "mL/L", "volume"),
+    ("mmol/mol", "amount of substance", "mg/(100 g)", "mass"),
+    ("cm^3/m^3", "volume", "mg kg⁻¹", "mass"),
+  ] {
+    contrast = "{from} is a fraction by {from_kind}, but {to} is a fraction by {to_kind}"
+    expect refusal(from, to) == "different_things in to at 0..{to.size}"
+    expect Registry.new().converter(from, to) fails problem
+      and problem.message == "can't convert {from} to {to}: {contrast}"
+  }
+}
+
+test "a fraction converts to its own kind, and to and from any other ratio" {
+  expect convert(5.0, "g/kg", "%") == 0.5
+  expect convert(5.0, "g/kg", "mg/(100 g)") == 500.0
+  expect convert(5.0, "%", "mL/L") == 50.0
+  expect convert(1.0, "mm/m", "g/kg") == 1.0
+}
+
+test "a lab's name for a fraction is that kind of fraction" {
+  var lab = Registry.new()
+  lab.define("ppmv", "uL/L", :without_prefixes)
+  expect lab.converter("ppmv", "mL/L").convert(400.0) == 0.4
+  expect lab.converter("ppmv", "ppm").convert(400.0) == 400.0
+  expect lab.converter(each("ppmv", "0.1 ppmv"), "mg/kg") fails problem
+    and problem.reason is :different_things
+}
 
 type Kind = mass | volume | amount | other
 

@@ -1,18 +1,18 @@
-// Converts to the inverse, by the cases that the lab gave and some at their edges.
+// Conversions to one over a reading, as from resistivity to conductivity.
 
 import ../labunits { Registry }
 import ./helpers { convert, refusal, why }
 
 fn invert(reading: F64, from: Str, to: Str) -> F64 { convert(reading, from, to, :inverse) }
 
-test "the lab's long numbers are right to their ten digits" {
+test "inverses with long decimals are right to ten digits" {
   expect invert(18.2, "MΩ·cm", "µS/cm").to_fixed(11) == "0.05494505495"
   expect invert(0.055, "µS/cm", "MΩ·cm").to_fixed(8) == "18.18181818"
   expect invert(1650.0, "cm⁻¹", "µm").to_fixed(9) == "6.060606061"
   expect invert(8.0, "L/(100 km)", "mi/gal_us").to_fixed(8) == "29.40182292"
 }
 
-test "its short ones are exact" {
+test "inverses with short decimals are exact" {
   expect invert(500.0, "nm", "cm⁻¹") == 20_000.0
   expect invert(120.0, "rpm", "s/rev") == 0.5
   expect invert(3.0, "s/drop", "mL/min") == 1.0

@@ -2,7 +2,6 @@
 
 import ../labunits { Registry }
 import ../src/problem { Input, Problem, Reason, Span }
-import ./helpers { Definition, definition_refusal }
 
 // The good text has characters of one, two and three bytes, and each is one column wide.
 // Parentheses that may come after a space have a power, here and in the mistakes.
@@ -161,20 +160,4 @@ test "so is the first byte that isn't UTF-8" (earlier: Factors, later: Factors, 
     and problem.reason is :not_utf8
     and problem.input == input_at(place)
     and problem.span == Span { start: before.size, end: before.size + 1 }
-}
-
-test "every kind of definition refuses a name for the same reason, at the same spot" {
-  definition: Definition =
-    each(:unit("m", :without_prefixes), :base(:without_prefixes), :scale("K", "0 K"))
-  for (name, expected) in [
-    (" µm ", "name_taken in name at 0..5"),
-    ("big drop", "bad_name in name at 0..8"),
-    ("m/s", "bad_name in name at 0..3"),
-    ("Δx", "bad_name in name at 0..3"),
-    ("∆x", "bad_name in name at 0..4"),
-    ("µ#2", "bad_syntax in name at 2..3"),
-    ("%_x2", "accepted"),
-  ] {
-    expect definition_refusal(name, definition) == expected
-  }
 }

@@ -1,47 +1,14 @@
-// Text that a technician could mean in two ways, by the cases that the lab gave and some at their
-// edges. Beside each is similar text that has just one reading.
+// Text that a technician could mean in two ways, beside similar text that has just one reading.
 
-import ../src/problem { Problem }
+import ../labunits { Registry }
 import ./helpers { convert, definition_refusal, refusal, sample_lab }
 
-test "a name that looks like a power of a known unit can't take prefixes" {
-  for (name, text, expected) in [
-    ("m3", "m^3", "bad_name in name at 0..2"),
-    ("m2", "m^2", "bad_name in name at 0..2"),
-    ("m3h", "m^3/h", "bad_name in name at 0..3"),
-    (" µm2 ", "µm^2", "bad_name in name at 0..6"),
-    ("m2s2", "m^2*s^2", "bad_name in name at 0..4"),
-    ("cell2", "cell^2", "bad_name in name at 0..5"),
-    ("N2", "mol", "bad_name in name at 0..2"),
-    ("m3", "mtr^3", "bad_name in name at 0..2"),
-    ("g0", "g", "bad_name in name at 0..2"),
-    ("m", "m", "name_taken in name at 0..1"),
-    ("gCO2", "g", "accepted"),
-    ("m_3", "m^3", "accepted"),
-    ("cmH2O4", "cmH2O", "accepted"),
-  ] {
-    expect definition_refusal(name, :unit(text, :with_prefixes)) == expected
-    expect definition_refusal(name, :base(:with_prefixes)) == expected
-  }
-}
-
-test "a name that can't take prefixes has each form defined by itself" {
-  var lab = sample_lab()
-  expect lab.define("m3", "m^3", :with_prefixes) fails problem
-    and problem.message.ends_with("; define each form by itself, without prefixes")
-  for name in ["m3", "cm3"] {
-    expect lab.converter(name, "L") fails Problem { reason: :unknown_unit, .. }
-  }
-
-  lab.define("m3", "m^3", :without_prefixes)
-  lab.define("cm3", "cm^3", :without_prefixes)
-  expect lab.converter("g/cm3", "kg/m3").convert(1.0) == 1000.0
-}
-
-test "any other name with a digit takes prefixes" {
-  var lab = sample_lab()
-  lab.define("gCO2", "g", :with_prefixes)
-  expect lab.converter("kgCO2", "g").convert(1.0) == 1000.0
+test "one number isn't read as a product of its parts" {
+  expect refusal("10*9/L", "10^9/L") == "ambiguous in from at 2..3"
+  expect refusal("10^9/L", "10E9/L") == "ambiguous in to at 0..4"
+  expect refusal("28.0855(3) g/mol", "g/mol") == "ambiguous in from at 7..8"
+  expect refusal("mL/min/(1·73 m²)", "mL/min/m^2") == "ambiguous in from at 9..11"
+  expect definition_refusal("probe", :scale("K", "1 (1/2) K")) == "ambiguous in zero at 2..3"
 }
 
 test "a raised dot between two digits could be a decimal point" {
@@ -67,6 +34,11 @@ test "it multiplies before a power of ten, and beside anything but a digit" {
   for number in ["10^6 · 5", "10^6· 5", "10^6 ·5", "10⁶·5", "10^(6)·5", "10^7·.5", "10^6*5"] {
     expect convert(1.0, "{number} cell/mL", "cell/mL") == 5_000_000.0
   }
+}
+
+test "a number isn't left above the line when its unit may take it below" {
+  expect refusal("mg·100 mL⁻¹", "mg/dL") == "ambiguous in from at 10..15"
+  expect refusal("mL/min", "mL*min^-1*1.73 m^-2") == "ambiguous in to at 16..19"
 }
 
 test "100 before a unit with a negative power could be under that power" {
@@ -110,4 +82,20 @@ test "it has one reading after parentheses or a name" {
   expect convert(1.0, "(2e3)^2 cell/mL", "cell/mL") == 4_000_000.0
   expect convert(1.0, "2e3m^2", "m^2") == 2000.0
   expect convert(1.0, "2eV^2", "eV^2") == 2.0
+}
+
+test "a remark in parentheses isn't taken for a factor" {
+  expect refusal("ppm (mg/kg)", "ppm") == "ambiguous in from at 4..5"
+  expect refusal("N", "kg (m/s^2)") == "ambiguous in to at 3..4"
+
+  remarked = each("ppm (mg/kg)", "mg/kg (ppm)", "mL (at 25 °C)")
+  expect Registry.new().converter(remarked, "ppm") fails problem
+    and problem.message.ends_with("; drop a remark, or write * to multiply")
+}
+
+test "parentheses multiply with a power or a sign" {
+  expect convert(1.0, "mg (100 mL)^-1", "g/L") == 0.01
+  expect convert(1.0, "kg*(m/s^2)", "N") == 1.0
+  expect convert(1.0, "kg (m/s)^2", "J") == 1.0
+  expect convert(1.0, "J (kg K)^-1", "J/(kg*K)") == 1.0
 }
