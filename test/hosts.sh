@@ -40,3 +40,18 @@ test "$(exit_code psi mbar --inverse 1)" = 1
 test "$(exit_code ms Hz --inverse --fact '2 s^-2' 20)" = 2
 test "$(exit_code ms Hz --fact '2 s^-2' 20 --inverse)" = 2
 dist/acquire ms Hz --inverse --fact '2 s^-2' 20 2>&1 | grep -q '^usage: .*--inverse'
+
+# Expects the exit code 2, nothing on standard output, and just the first argument on standard error.
+expect_misuse() {
+  complaint=$1
+  shift
+  test "$(exit_code "$@")" = 2
+  test -z "$(dist/acquire "$@" 2> /dev/null)"
+  test "$(dist/acquire "$@" 2>&1 > /dev/null)" = "$complaint"
+}
+
+expect_misuse "abc isn't a number" psi mbar 1 abc
+expect_misuse "usage: acquire [FROM TO [--inverse | [--fact FACT]...] [READING...]]" psi
+
+test "$(exit_code psi mbar)" = 0
+test "$(dist/acquire psi mbar)" = mbar

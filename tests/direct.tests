@@ -14,6 +14,13 @@ test refusal {
   "1e200", "1e-200" => "out_of_range in to at 0..6"
 }
 
+test "a factor that a double can't hold is explained" {
+  expect Registry.new().converter("1e200 m", "1e-200 m") fails problem
+    and problem.reason is :out_of_range
+    and problem.message
+      == "can't convert 1e200 m to 1e-200 m: the conversion is outside the range of a double"
+}
+
 test "the limits on a unit are where NOTES.md says" {
   expect refusal("2^4095", "2^4094") == "accepted"
   expect refusal("2^-4095", "2^-4094") == "accepted"

@@ -1,7 +1,7 @@
 // Conversions through facts, such as a molar mass or a density.
 
 import ../labunits { Registry }
-import ./helpers { converter_for, refusal, sample_lab, why }
+import ./helpers { converter_for, refusal, sample_lab, summary, why }
 
 // Returns the converted reading to ten digits, and then what each fact did.
 fn logged(
@@ -66,9 +66,7 @@ test "a temperature as a fact is refused, with the advice to give it in kelvins"
 }
 
 test "a gauge's pressure as a fact is refused, with nothing about kelvins" {
-  var lab = Registry.new()
-  lab.define_scale("psig", "psi", "14.696 psi")
-  expect lab.converter_with_facts("L", "J", ["10 psig"]) fails e
+  expect sample_lab().converter_with_facts("L", "J", ["10 psig"]) fails e
     and e.reason is :ambiguous
     and (e.span.start, e.span.end) == (3, 7)
     and e.message == "a fact can't be a level; for a difference, write Δ, as in 10 Δ°C"
@@ -132,6 +130,19 @@ test "faulty texts are reported first, in order" {
   expect refusal("°C", "m", :facts(["1 s", "1 x", "y"])) == "unknown_unit in second_fact at 2..3"
   expect refusal("g/kg", "mL/L", :facts(["1", "2", "x", "y"])) == "bad_syntax in third_fact at 0..1"
   expect refusal("m", "m", :facts(["1", "2", "3", "x", "5"])) == "bad_syntax in fourth_fact at 0..1"
+}
+
+test "a fact's missing number is reported before any fault but a stray character" {
+  expect refusal("g", "mol", :facts([each("g/mool", "g*10E9")]))
+    == "bad_syntax in first_fact at 0..6"
+  expect refusal("g", "mol", :facts(["g,mol"])) == "bad_syntax in first_fact at 1..2"
+}
+
+test "a fact that isn't needed is the text that's shown" {
+  expect Registry.new().converter_with_facts("g", "kg", ["2 m"]) fails problem
+    and summary(problem) == "fact_not_needed in first_fact at 0..3"
+    and problem.message == "can't convert g to kg: the fact 2 m isn't needed"
+    and problem.excerpt == "2 m\n^^^"
 }
 
 test "only the final factor is rounded, or has to be in range" {

@@ -2,7 +2,7 @@
 // written in many ways, and under a lab's own names, and each is converted to each.
 
 import ../labunits { Registry }
-import ./helpers { convert, refusal }
+import ./helpers { convert, refusal, summary, try_defining }
 
 test "fractions of different things don't convert" {
   for (from, from_kind, to, to_kind) in [
@@ -31,6 +31,19 @@ test "a lab's name for a fraction is that kind of fraction" {
   expect lab.converter("ppmv", "ppm").convert(400.0) == 400.0
   expect lab.converter(each("ppmv", "0.1 ppmv"), "mg/kg") fails problem
     and problem.reason is :different_things
+}
+
+test "two kinds of fraction are reported before a level, with facts or for an inverse" {
+  expect refusal("excess", "mL/L", :facts(["0.789 g/mL"])) == "different_things in to at 0..4"
+  expect refusal("excess", "g/L", :facts(["1 kg/L"])) == "level_and_difference in to at 0..3"
+  expect refusal("excess", "L/mL", :inverse) == "different_things in to at 0..4"
+  expect refusal("excess", "kg/g", :inverse) == "level_and_difference in to at 0..4"
+}
+
+test "a scale whose zero is another kind of fraction is told both kinds" {
+  expect try_defining("probe", :scale("g/kg", "5 mL/L")) fails problem
+    and summary(problem) == "different_things in zero at 0..6"
+    and problem.message == "this zero is a fraction by volume, but the step is one by mass"
 }
 
 type Kind = mass | volume | amount | other

@@ -2,7 +2,7 @@
 
 import ../labunits { Registry }
 import ../src/problem { Problem }
-import ./helpers { Definition, definition_refusal, sample_lab, try_defining }
+import ./helpers { Definition, definition_refusal, sample_lab, summary, try_defining }
 
 test definition_refusal {
   "psi", :unit("bar", :without_prefixes)     => "name_taken in name at 0..3"
@@ -84,6 +84,12 @@ test "a name that looks like a power of a known unit can't take prefixes" {
     expect definition_refusal(name, :unit(text, :with_prefixes)) == expected
     expect definition_refusal(name, :base(:with_prefixes)) == expected
   }
+}
+
+test "a difference mark is reported before a name's likeness to a power" {
+  expect try_defining("Δm3", :unit("m^3", :with_prefixes)) fails problem
+    and summary(problem) == "bad_name in name at 0..4"
+    and problem.message == "a name can't begin with Δ or delta_, which mark a difference"
 }
 
 test "a name that can't take prefixes has each form defined by itself" {

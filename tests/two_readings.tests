@@ -11,6 +11,11 @@ test "one number isn't read as a product of its parts" {
   expect definition_refusal("probe", :scale("K", "1 (1/2) K")) == "ambiguous in zero at 2..3"
 }
 
+test "the first doubtful number is reported, even after an unknown name" {
+  expect refusal("10E9^2", "1") == "ambiguous in from at 0..4"
+  expect refusal("mtr*10E9", "1") == "ambiguous in from at 4..8"
+}
+
 test "a raised dot between two digits could be a decimal point" {
   expect refusal("10^6·5 cell/mL", "cell/mL") == "ambiguous in from at 4..6"
   expect refusal("10^6⋅5 cell/mL", "cell/mL") == "ambiguous in from at 4..7"
@@ -34,6 +39,12 @@ test "it multiplies before a power of ten, and beside anything but a digit" {
   for number in ["10^6 · 5", "10^6· 5", "10^6 ·5", "10⁶·5", "10^(6)·5", "10^7·.5", "10^6*5"] {
     expect convert(1.0, "{number} cell/mL", "cell/mL") == 5_000_000.0
   }
+}
+
+test "before a number that begins with a point, it's only doubtful after a whole number" {
+  expect refusal("2·.5", "1") == "ambiguous in from at 1..3"
+  expect convert(1.0, "2.5·.5", "1") == 1.25
+  expect convert(1.0, "2·.5²", "1") == 0.5
 }
 
 test "a number isn't left above the line when its unit may take it below" {
