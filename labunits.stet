@@ -346,7 +346,7 @@ fn Registry.add(edit self, typed: [u8], name: Str, unit: Unit, prefixes: Prefixe
     }
 
     message = "{clash}\"{taken.spelling}\" {meaning}"
-    fail Fault(:name_taken, Span { start: 0, end: typed.size }, message).located(:name, typed)
+    fail Fault(:name_taken, Span.all_of(typed), message).located(:name, typed)
   }
 }
 
@@ -372,8 +372,7 @@ fn Registry.read_facts(self, facts: [[u8]]) -> List<Unit> fails Problem {
   var units = List<Unit>()
   for at, text in facts {
     if at >= max_facts {
-      whole = Span { start: 0, end: text.size }
-      fail Fault(:out_of_range, whole, "there can't be more than {max_facts} facts")
+      fail Fault(:out_of_range, Span.all_of(text), "there can't be more than {max_facts} facts")
         .located(:fifth_fact, text)
     }
 

@@ -81,7 +81,7 @@ pub fn explain(mismatch: Mismatch, source: Typed, target: Typed, facts: [Typed])
     :misfit(:unneeded(_)) => :fact_not_needed
   }
 
-  whole = Span { start: 0, end: target.text.size }
+  spot = Span.all_of(target.text)
   opening = "can't convert {source.shown()} to {target.shown()}"
   fault = match mismatch {
     :different_things => {
@@ -89,54 +89,54 @@ pub fn explain(mismatch: Mismatch, source: Typed, target: Typed, facts: [Typed])
       link = missing_link(source.unit.dimension, target.unit.dimension)
       Fault(
         :different_things,
-        whole,
+        spot,
         "{opening}: {contrast}{link}{letter_hint(source, target, facts)}",
       )
     }
     :different_fractions(from, to) => {
       contrast = "{source.shown()} is a fraction by {from.word}, "
         + "but {target.shown()} is a fraction by {to.word}"
-      Fault(:different_things, whole, "{opening}: {contrast}")
+      Fault(:different_things, spot, "{opening}: {contrast}")
     }
     :level_and_difference => {
       contrast = "{source.stands_for()}, but {target.stands_for()}"
-      Fault(:level_and_difference, whole, "{opening}: {contrast}; {difference_advice}")
+      Fault(:level_and_difference, spot, "{opening}: {contrast}; {difference_advice}")
     }
     :too_far_apart =>
-      Fault(:out_of_range, whole, "{opening}: the conversion is outside the range of a double")
+      Fault(:out_of_range, spot, "{opening}: the conversion is outside the range of a double")
     :not_inverses => {
       contrast =
         "{source.measures()}, and {target.measures()}, " + "so one isn't the inverse of the other"
-      Fault(:different_things, whole, "{opening}: {contrast}{letter_hint(source, target, facts)}")
+      Fault(:different_things, spot, "{opening}: {contrast}{letter_hint(source, target, facts)}")
     }
     :offset_in_inverse => {
       scale = if source.unit.has_offset() { source.shown() } else { target.shown() }
       rule = "{scale} is a level on a scale with an offset, "
         + "and for an inverse neither unit can be one"
-      Fault(:level_and_difference, whole, "{opening}: {rule}")
+      Fault(:level_and_difference, spot, "{opening}: {rule}")
     }
     :level_with_facts => {
       level = if source.unit.role is :level(_) { source.shown() } else { target.shown() }
       rule = "{level} is a level, and with a fact neither unit can be one"
-      Fault(:level_and_difference, whole, "{opening}: {rule}; {difference_advice}")
+      Fault(:level_and_difference, spot, "{opening}: {rule}; {difference_advice}")
     }
     :misfit(:several(one, other)) => {
       choices = "you could {steps(one, facts)}, or else {steps(other, facts)}"
-      Fault(:ambiguous, whole, "{opening}: the facts fit in more than one way; {choices}")
+      Fault(:ambiguous, spot, "{opening}: the facts fit in more than one way; {choices}")
     }
     :misfit(:unneeded(at)) => {
       fact = facts[at]
       message = "{opening}: the fact {fact.shown()} isn't needed"
-      return Fault(:fact_not_needed, Span { start: 0, end: fact.text.size }, message)
+      return Fault(:fact_not_needed, Span.all_of(fact.text), message)
         .located(fact_input(at), fact.text)
     }
     :misfit(:no_way) => {
       contrast = "{source.measures()}, but {target.measures()}"
       hints = remaining_gap(source, target, facts) + letter_hint(source, target, facts)
-      Fault(:different_things, whole, "{opening}: {contrast}; {hints}")
+      Fault(:different_things, spot, "{opening}: {contrast}; {hints}")
     }
     :lacks_base_of(kind) =>
-      Fault(:different_things, whole, "{opening}: {lack(kind, source, target)}")
+      Fault(:different_things, spot, "{opening}: {lack(kind, source, target)}")
   }
 
   fault.located(:to, target.text)

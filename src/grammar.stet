@@ -72,8 +72,8 @@ pub fn parse_reading(text: [u8]) -> (Ratio, Formula) fails Fault {
   is_negative = all.first()?.kind is some(:minus)
   unsigned = if is_negative { all[1..] } else { all[..] }
   [Token { kind: :number(number), .. }, next, ..] = unsigned else {
-    whole = Span { start: 0, end: text.size }
-    fail Fault(:bad_syntax, whole, "this needs a number and then a unit, as in 273.15 K")
+    spot = Span.all_of(text)
+    fail Fault(:bad_syntax, spot, "this needs a number and then a unit, as in 273.15 K")
   }
 
   if next.kind is :number(_) { fail Fault(:ambiguous, next.span, "a unit should come here") }

@@ -7,7 +7,7 @@ import ./fraction_kind { FractionKind, Numerator }
 import ./grammar { Formula, Term }
 import ./problem { Fault, Span }
 import ./ratio { Ratio }
-import ./tokens { Token }
+import ./tokens { Token, digits }
 import ./unit { Unit }
 
 // Each prefixed name, such as mL, has an entry of its own. So a name is never split while text is
@@ -203,8 +203,8 @@ pub fn Names.read_fact(self, text: [u8]) -> Unit fails Fault {
   claim if succeeds { identical(result, @read(text)) }
 
   if tokens.split(text).first()?.kind is not some(:number(_)) {
-    whole = Span { start: 0, end: text.size }
-    fail Fault(:bad_syntax, whole, "a fact has to begin with a number, as in 180.16 g/mol")
+    spot = Span.all_of(text)
+    fail Fault(:bad_syntax, spot, "a fact has to begin with a number, as in 180.16 g/mol")
   }
 
   formula = grammar.parse(text)
@@ -275,23 +275,23 @@ pub fn Names.read_scale(self, step: Unit, zero: [u8]) -> Unit fails Fault {
 
   (reading, formula) = grammar.parse_reading(zero)
   unit = @evaluate(formula)
-  whole = Span { start: 0, end: zero.size }
+  spot = Span.all_of(zero)
   if unit.dimension != step.dimension {
-    fail Fault(:different_things, whole, "a scale's zero has to measure the same thing as its step")
+    fail Fault(:different_things, spot, "a scale's zero has to measure the same thing as its step")
   }
 
   if unit.clashing_kinds(step) is some((of_zero, of_step)) {
     contrast = "this zero is a fraction by {of_zero.word}, but the step is one by {of_step.word}"
-    fail Fault(:different_things, whole, contrast)
+    fail Fault(:different_things, spot, contrast)
   }
 
   if unit.role is :difference {
-    fail Fault(:level_and_difference, whole, "a scale's zero has to be a level, not a difference")
+    fail Fault(:level_and_difference, spot, "a scale's zero has to be a level, not a difference")
   }
 
   step.counted_from(
     unit.in_bases(reading).bounded()
-      else fail Fault(:out_of_range, whole, "this zero has too many digits to work with")
+      else fail Fault(:out_of_range, spot, "this zero has too many digits to work with")
   )
 }
 
@@ -542,8 +542,8 @@ pub fn Names.new_name(self, text: [u8], prefixes: Prefixes) -> Text fails Fault 
   if prefixes is :with_prefixes and @looks_like_power(name) {
     doubt =
       "\"{name}\" can't take prefixes, since the digit in \"c{name}\" could raise the prefix too"
-    whole = Span { start: 0, end: text.size }
-    fail Fault(:bad_name, whole, "{doubt}; define each form by itself, without prefixes")
+    advice = "define each form by itself, without prefixes"
+    fail Fault(:bad_name, Span.all_of(text), "{doubt}; {advice}")
   }
 
   name
@@ -559,24 +559,20 @@ fn read_word(text: [u8]) -> Text fails Fault {
   claim if succeeds { not marks_difference(result) }
   claim if fails fault { fault.span.is_within(text.size) }
 
-  whole = Span { start: 0, end: text.size }
+  spot = Span.all_of(text)
   [Token { kind: :name(name), .. }] = tokens.split(text) else fail Fault(
     :bad_name,
-    whole,
+    spot,
     "a name is one word of letters, digits and _, with no digit first",
   )
 
   if marks_difference(name) {
-    fail Fault(:bad_name, whole, "a name can't begin with Δ or delta_, which mark a difference")
+    fail Fault(:bad_name, spot, "a name can't begin with Δ or delta_, which mark a difference")
   }
 
   // Otherwise "5E2" could be five of that unit, or five hundred.
   if name.bytes is ['e' | 'E', '0'..='9', ..] {
-    fail Fault(
-      :bad_name,
-      whole,
-      "a name can't begin with e or E and a digit, since 5E2 is a number",
-    )
+    fail Fault(:bad_name, spot, "a name can't begin with e or E and a digit, since 5E2 is a number")
   }
 
   name
@@ -611,8 +607,6 @@ fn Names.refusal_of(self, name: Str, span: Span) -> Fault {
   hint = if similar.is_empty() { "" } else { "; did you mean {similar.join(" or ")}?" }
   Fault(:unknown_unit, span, "\"{name}\" isn't a known unit{hint}")
 }
-
-const digits = ascii_set("0123456789")
 
 // Finds the usual slips: the wrong case, and a power with no ^.
 fn Names.similar_to(self, name: Str) -> List<Text> {

@@ -58,6 +58,8 @@ claim every at: FactPosition { fact_input(at).fact_position() == at }
 // A part of a text, as offsets in bytes. The byte at `end` isn't included.
 pub data Span { start: Size, end: Size }
 
+pub fn Span.all_of(text: [u8]) -> Span { Span { start: 0, end: text.size } }
+
 pub fn Span.is_within(self, text_size: Size) -> Bool { @start <= @end <= text_size }
 
 // A refusal, with all that's needed to show it to the person who typed the text.

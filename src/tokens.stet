@@ -16,7 +16,7 @@ pub fn Token.spelling(self, text: [u8]) -> [u8] {
   text[@span.start..@span.end]
 }
 
-const digits = ascii_set("0123456789")
+pub const digits = ascii_set("0123456789")
 const raised_digits: List<Char> = ['⁰', '¹', '²', '³', '⁴', '⁵', '⁶', '⁷', '⁸', '⁹']
 
 // It takes bytes, since a C program may have been given text in some other encoding.
