@@ -2,7 +2,10 @@
 
 part of names
 
-pub fn Names.read(self, text: [u8]) -> Unit fails Fault {
+// What a unit text was typed for. This only changes the words of a refusal.
+pub type Purpose = unit | fact
+
+pub fn Names.read(self, text: [u8], purpose: Purpose = :unit) -> Unit fails Fault {
   claim if fails fault { fault.span.is_within(text.size) }
 
   // Numbers never change what a name's readings stand for, so they can't make a level a difference.
@@ -18,12 +21,12 @@ pub fn Names.read(self, text: [u8]) -> Unit fails Fault {
   claim succeeds
     == (grammar.parse(text) returns formula
       and @evaluate(formula) succeeds
-      and @doubt_about_scale(formula) is none)
+      and @doubt_about_scale(formula, purpose) is none)
   claim if succeeds { identical(result, @evaluate(grammar.parse(text))) }
 
   formula = grammar.parse(text)
   unit = @evaluate(formula)
-  if @doubt_about_scale(formula) is some(fault) { fail fault }
+  if @doubt_about_scale(formula, purpose) is some(fault) { fail fault }
   unit
 }
 
@@ -43,15 +46,7 @@ pub fn Names.read_fact(self, text: [u8]) -> Unit fails Fault {
     fail Fault(:bad_syntax, spot, "a fact has to begin with a number, as in 180.16 g/mol")
   }
 
-  formula = grammar.parse(text)
-  unit = @evaluate(formula)
-  if @doubt_about_scale(formula) is some(fault) {
-    is_temperature = unit.dimension == Dimension.of(:temperature)
-    advice = if is_temperature { kelvin_advice } else { level_advice }
-    fail Fault { ..fault, message: "a fact can't be a level; {advice}" }
-  }
-
-  unit
+  @read(text, :fact)
 }
 
 spec fn is_multiplied_by_numbers(terms: [Term], at: Int) -> Bool {
@@ -59,7 +54,7 @@ spec fn is_multiplied_by_numbers(terms: [Term], at: Int) -> Bool {
 }
 
 // As a compound, "0.1 °C" is a difference. But instruments often report a level in tenths.
-fn Names.doubt_about_scale(self, formula: Formula) -> Fault? {
+fn Names.doubt_about_scale(self, formula: Formula, purpose: Purpose) -> Fault? {
   claim (result is not none)
     == (formula is :compound(terms) and any at, term in terms {
       is_multiplied_by_numbers(terms, at) and @named_by(term)?.role is some(:level(_))
@@ -73,10 +68,25 @@ fn Names.doubt_about_scale(self, formula: Formula) -> Fault? {
   :compound(terms) = formula else return none
   term = try only_name(terms)
   :name(name) = term.atom else never
-  if terms.size == 1 or term.power != 1 or @find(name)?.role is not some(:level(_)) { return none }
+  if terms.size == 1 or term.power != 1 { return none }
 
-  advice = "write Δ{name} for a difference, or define a scale for a level"
-  Fault(:ambiguous, term.span, "a number times {name} could be a level or a difference; {advice}")
+  unit = try @find(name)
+  if unit.role is not :level(_) { return none }
+
+  Fault(:ambiguous, term.span, scale_complaint(name, unit, purpose))
+}
+
+fn scale_complaint(name: Str, level: Unit, purpose: Purpose) -> Text {
+  match purpose {
+    :unit => {
+      advice = "write Δ{name} for a difference, or define a scale for a level"
+      "a number times {name} could be a level or a difference; {advice}"
+    }
+    :fact => {
+      is_temperature = level.dimension == Dimension.of(:temperature)
+      "a fact can't be a level; {if is_temperature { kelvin_advice } else { level_advice }}"
+    }
+  }
 }
 
 const level_advice = "for a difference, write Δ, as in 10 Δ°C"
