@@ -242,7 +242,7 @@ export fn Registry.define(edit self, name: [u8], definition: [u8], prefixes: Pre
   claim if fails { identical(self, old self) }
 
   // Unless it's taken, the name comes to mean what the definition did.
-  claim if (old @names).new_name(name, prefixes) returns word
+  claim if (old @names).read_new_name(name, prefixes) returns word
       and (old @names).read(definition) returns unit {
     if (old @names).has_room_for(word, prefixes) {
       succeeds and @names.has_gained(old @names, word, unit, prefixes)
@@ -252,16 +252,16 @@ export fn Registry.define(edit self, name: [u8], definition: [u8], prefixes: Pre
   }
 
   // A text that's refused is blamed for its own fault.
-  claim if (old @names).new_name(name, prefixes) fails fault {
+  claim if (old @names).read_new_name(name, prefixes) fails fault {
     fails problem and problem.reports(fault, :name)
   }
 
-  claim if (old @names).new_name(name, prefixes) succeeds
+  claim if (old @names).read_new_name(name, prefixes) succeeds
       and (old @names).read(definition) fails fault {
     fails problem and problem.reports(fault, :definition)
   }
 
-  word = @read_name(name, prefixes)
+  word = @name_argument(name, prefixes)
   @add(name, word, @read(:definition, definition), prefixes)
 }
 
@@ -273,7 +273,7 @@ export fn Registry.define_base(edit self, name: [u8], prefixes: Prefixes) fails 
   claim if fails { identical(self, old self) }
 
   // Unless it's taken, the name comes to mean one of a base that's called after it.
-  claim if (old @names).new_name(name, prefixes) returns word {
+  claim if (old @names).read_new_name(name, prefixes) returns word {
     if (old @names).has_room_for(word, prefixes) {
       succeeds and @names.has_gained(old @names, word, Unit.base(:own(word)), prefixes)
     } else {
@@ -282,11 +282,11 @@ export fn Registry.define_base(edit self, name: [u8], prefixes: Prefixes) fails 
   }
 
   // A text that's refused is blamed for its own fault.
-  claim if (old @names).new_name(name, prefixes) fails fault {
+  claim if (old @names).read_new_name(name, prefixes) fails fault {
     fails problem and problem.reports(fault, :name)
   }
 
-  word = @read_name(name, prefixes)
+  word = @name_argument(name, prefixes)
   @add(name, word, Unit.base(:own(word)), prefixes)
 }
 
@@ -300,7 +300,7 @@ export fn Registry.define_scale(edit self, name: [u8], definition: [u8], zero: [
 
   // Unless it's taken, the name comes to mean the scale with that step and zero, and has no
   // prefixes.
-  claim if (old @names).new_name(name, :without_prefixes) returns word
+  claim if (old @names).read_new_name(name, :without_prefixes) returns word
       and (old @names).read_step(definition) returns step
       and (old @names).read_scale(step, zero) returns scale {
     if (old @names).has_room_for(word, :without_prefixes) {
@@ -311,29 +311,30 @@ export fn Registry.define_scale(edit self, name: [u8], definition: [u8], zero: [
   }
 
   // A text that's refused is blamed for its own fault.
-  claim if (old @names).new_name(name, :without_prefixes) fails fault {
+  claim if (old @names).read_new_name(name, :without_prefixes) fails fault {
     fails problem and problem.reports(fault, :name)
   }
 
-  claim if (old @names).new_name(name, :without_prefixes) succeeds
+  claim if (old @names).read_new_name(name, :without_prefixes) succeeds
       and (old @names).read_step(definition) fails fault {
     fails problem and problem.reports(fault, :definition)
   }
 
-  claim if (old @names).new_name(name, :without_prefixes) succeeds
+  claim if (old @names).read_new_name(name, :without_prefixes) succeeds
       and (old @names).read_step(definition) returns step
       and (old @names).read_scale(step, zero) fails fault {
     fails problem and problem.reports(fault, :zero)
   }
 
-  word = @read_name(name, :without_prefixes)
+  word = @name_argument(name, :without_prefixes)
   step = @names.read_step(definition) catch fault { fail fault.located(:definition, definition) }
   scale = @names.read_scale(step, zero) catch fault { fail fault.located(:zero, zero) }
   @add(name, word, scale, :without_prefixes)
 }
 
-fn Registry.read_name(self, typed: [u8], prefixes: Prefixes) -> Text fails Problem {
-  @names.new_name(typed, prefixes) catch fault { fail fault.located(:name, typed) }
+// Reads a definition's `name` argument, and blames any fault on it.
+fn Registry.name_argument(self, typed: [u8], prefixes: Prefixes) -> Text fails Problem {
+  @names.read_new_name(typed, prefixes) catch fault { fail fault.located(:name, typed) }
 }
 
 fn Registry.add(edit self, typed: [u8], name: Str, unit: Unit, prefixes: Prefixes) fails Problem {

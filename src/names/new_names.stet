@@ -2,13 +2,13 @@
 
 part of names
 
-// Reads the name for a new unit. A prefix multiplies the whole unit, so with prefixes on "m3",
-// "cm3" would be ten liters.
-pub fn Names.new_name(self, text: [u8], prefixes: Prefixes) -> Text fails Fault {
-  claim if read_word(text) fails first { fails fault and fault == first }
+// Parses the name for a new unit, and then applies the one rule that depends on the known units.
+// A prefix multiplies the whole unit, so with prefixes on "m3", "cm3" would be ten liters.
+pub fn Names.read_new_name(self, text: [u8], prefixes: Prefixes) -> Text fails Fault {
+  claim if parse_name(text) fails first { fails fault and fault == first }
 
   // A good word is refused just if it's to take prefixes, and looks like a power of a known unit.
-  claim if read_word(text) returns word {
+  claim if parse_name(text) returns word {
     if prefixes is :with_prefixes and @looks_like_power(word) {
       fails fault and fault.reason is :bad_name and fault.span == Span { start: 0, end: text.size }
     } else {
@@ -16,7 +16,7 @@ pub fn Names.new_name(self, text: [u8], prefixes: Prefixes) -> Text fails Fault 
     }
   }
 
-  name = read_word(text)
+  name = parse_name(text)
   if prefixes is :with_prefixes and @looks_like_power(name) {
     doubt =
       "\"{name}\" can't take prefixes, since the digit in \"c{name}\" could raise the prefix too"
@@ -32,8 +32,8 @@ fn Names.looks_like_power(self, name: Str) -> Bool {
   name.bytes.find_in(digits) is some(at) and @find(name[..at]) is not none
 }
 
-// Reads one word, which has to be one that unit text can refer to.
-fn read_word(text: [u8]) -> Text fails Fault {
+// Returns the one word in `text`, if unit text could refer to it. That's the same in every lab.
+fn parse_name(text: [u8]) -> Text fails Fault {
   claim if succeeds { not marks_difference(result) }
   claim if fails fault { fault.span.is_within(text.size) }
 
