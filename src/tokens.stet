@@ -16,6 +16,9 @@ pub fn Token.spelling(self, text: [u8]) -> [u8] {
   text[@span.start..@span.end]
 }
 
+// Whether `next` comes straight after it, with no white space between them.
+pub fn Token.touches(self, next: Token) -> Bool { @span.end == next.span.start }
+
 pub const digits = ascii_set("0123456789")
 const raised_digits: List<Char> = ['⁰', '¹', '²', '³', '⁴', '⁵', '⁶', '⁷', '⁸', '⁹']
 
