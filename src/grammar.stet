@@ -25,15 +25,15 @@ pub const max_nesting = 32
 type Parser { tokens: List<Token>, text: [u8], at: Size = 0 }
   claim every token in @tokens { token.span.is_within(@text.size) }
 
-// How a factor joins those before it. One that's counted comes straight after a number that its
-// power may be meant to cover, as the mL in "100 mL⁻¹" does.
-type Join = times | counted | over(Span)
+// How a factor joins those before it.
+type Join = times | over(Span)
 
-// A product as far as it's been read, and how its latest factor joins it.
+// A product as far as it's been read, and how its latest factor joins it. `has_name` saves
+// searching the terms again for each factor, which could take minutes in a long text.
 type Product { terms: List<Term> = [], has_name: Bool = false, join: Join = :times }
 
-// A "(" that's still open, and the product that it interrupted.
-type Group { open: Span, around: Product }
+// A "(" that's still open, its position among the tokens, and the product that it interrupted.
+type Group { open: Span, start: Size, around: Product }
 
 spec fn Product.is_within(self, text_size: Size) -> Bool {
   all_within(@terms, text_size)
@@ -122,6 +122,7 @@ fn Parser.terms(edit self) -> List<Term> fails Fault {
       "a unit is missing here",
     )
 
+    start = @at
     @at += 1
     atom: Atom = match token.kind {
       :name(name) => :name(name)
@@ -135,17 +136,17 @@ fn Parser.terms(edit self) -> List<Term> fails Fault {
           fail Fault(:out_of_range, token.span, "parentheses can't go more than {max_nesting} deep")
         }
 
-        groups.push(Group { open: token.span, around: replace(edit product, Product {}) })
+        groups.push(Group { open: token.span, start, around: replace(edit product, Product {}) })
         continue
       }
       else => fail Fault(:bad_syntax, token.span, "a unit should come here")
     }
 
-    @finish_factor(edit product, [Term { atom, power: 1, span: token.span }])
+    @finish_factor(edit product, [Term { atom, power: 1, span: token.span }], start)
     @close_groups(edit product, edit groups)
 
     next = @peek() else break
-    product.join = @read_join(next, product)
+    product.join = @read_join(next, product.join is :over(_))
   }
 
   if groups.last() is some(group) {
@@ -155,8 +156,10 @@ fn Parser.terms(edit self) -> List<Term> fails Fault {
   product.terms
 }
 
-// Reads the power after a factor, if there is one, and puts the factor in its product.
-fn Parser.finish_factor(edit self, edit product: Product, take factor: List<Term>) fails Fault {
+// Reads the power after a factor, if there is one, and puts the factor in its product. `start` is
+// the position of the factor's first token.
+fn Parser.finish_factor(edit self, edit product: Product, take factor: List<Term>, start: Size)
+    fails Fault {
   proved require product.is_within(@text.size), all_within(factor, @text.size)
 
   claim @tokens.size == old @tokens.size and @at >= old @at and @text.size == old @text.size
@@ -166,13 +169,27 @@ fn Parser.finish_factor(edit self, edit product: Product, take factor: List<Term
   if @peek() is some(Token { kind: :power(power), span }) {
     @at += 1
     factor = raised(factor, power, span)
-    if power < 0 and product.join is :counted { fail Fault(:ambiguous, span, count_advice) }
+    if @could_cover_count(power, start, product) { fail Fault(:ambiguous, span, count_advice) }
   }
 
   if product.join is :over(sign) { factor = raised(factor, -1, sign) }
   product.has_name = product.has_name or factor.any(term => term.atom is :name(_))
   product.terms.append(factor)
 }
+
+// Whether the power on the factor at `start` may be meant for the number straight before it too.
+// "mg·10 mL⁻¹" is how many people write mg/(10 mL), and counts per 100 mL are labeled "100 mL⁻¹".
+// Any other number with no name before it is only a multiplier, as in "10⁻⁶ K⁻¹".
+fn Parser.could_cover_count(self, power: i32, start: Size, earlier: Product) -> Bool {
+  power < 0 and match @tokens.first_items(start) {
+    [.., Token { kind: :number(_), .. }, Token { kind: :power(_), .. }] => earlier.has_name
+    [.., last] if last.kind is :number(_) => earlier.has_name or last.spelling(@text) == "100"
+    else => false
+  }
+}
+
+const count_advice =
+  "this power could take the number before its unit too; write mg/(100 mL) or 100*mg/mL"
 
 // Each ")" makes the product so far a factor of the one around it.
 fn Parser.close_groups(edit self, edit product: Product, edit groups: List<Group>) fails Fault {
@@ -190,33 +207,17 @@ fn Parser.close_groups(edit self, edit product: Product, edit groups: List<Group
     group = groups.pop() else fail Fault(:bad_syntax, span, "this ) has no ( before it")
     @at += 1
     inside = replace(edit product, group.around)
-    @finish_factor(edit product, inside.terms)
+    @finish_factor(edit product, inside.terms, group.start)
   }
 }
 
 // Reads the sign between two factors, if there is one. `token` is the next one.
-fn Parser.read_join(edit self, token: Token, product: Product) -> Join fails Fault {
-  if @refusal_of_join(token, product.join is :over(_)) is some(fault) { fail fault }
-  if token.kind is :name(_) | :open {
-    return if @is_after_count(product) { :counted } else { :times }
-  }
+fn Parser.read_join(edit self, token: Token, has_divided: Bool) -> Join fails Fault {
+  if @refusal_of_join(token, has_divided) is some(fault) { fail fault }
+  if token.kind is :name(_) | :open { return :times }
 
   @at += 1
   if token.kind is :over { :over(token.span) } else { :times }
-}
-
-// "mg·10 mL⁻¹" is how many people write mg/(10 mL), and counts per 100 mL are labeled "100 mL⁻¹".
-// Any other number with no name before it is only a multiplier, as in "10⁻⁶ K⁻¹".
-fn Parser.is_after_count(self, product: Product) -> Bool {
-  if product.has_name { return @is_after_number() }
-
-  @tokens.get(@at - 1) is some(previous) and previous.spelling(@text) == "100"
-}
-
-// Whether the factor that was just read is a number, with or without a power.
-fn Parser.is_after_number(self) -> Bool {
-  back = if @tokens.get(@at - 1)?.kind is some(:power(_)) { 2 } else { 1 }
-  @tokens.get(@at - back)?.kind is some(:number(_))
 }
 
 // Says why `token`, which is the next one, can't add another factor to a product.
@@ -224,7 +225,6 @@ fn Parser.refusal_of_join(self, token: Token, has_divided: Bool) -> Fault? {
   previous = @tokens.get(@at - 1)
   next = @tokens.get(@at + 1)
   touches = previous?.span.end == token.span.start
-  follows_number = previous?.kind is some(:number(_))
 
   match token.kind {
     :over if previous?.kind is some(:power(_)) and next?.kind is some(:number(_)) =>
@@ -238,8 +238,8 @@ fn Parser.refusal_of_join(self, token: Token, has_divided: Bool) -> Fault? {
     // In "s 2" it may be a power, and in "1 500 mL" it may be the rest of a number.
     :number(_) => Fault(:ambiguous, token.span, "put *, / or ^ before this number")
 
-    // "bar(g)" isn't bars times grams.
-    :name(_) | :open if touches and not follows_number =>
+    // "5mL" is a product, but "bar(g)" isn't bars times grams.
+    :name(_) | :open if touches and previous?.kind is not some(:number(_)) =>
       Fault(:bad_syntax, token.span, "put *, / or a space before this")
 
     // Nor is "ppm (mg/kg)" a millionth of a ppm.
@@ -268,9 +268,6 @@ const fraction_advice =
 
 const division_advice =
   "this could be above or below the / before it; add parentheses, as in J/(kg*K) or mg/(100 mL)"
-
-const count_advice =
-  "this power could take the number before its unit too; write mg/(100 mL) or 100*mg/mL"
 
 fn raised(take terms: List<Term>, power: i32, span: Span) -> List<Term> fails Fault {
   for edit term in terms {

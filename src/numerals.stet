@@ -1,5 +1,7 @@
 // Familiar ways to write one number, which the grammar would read as a different one. Each rule has
 // a function that says whether a token is its spot, and then its advice.
+//
+// The rule on "100 mL⁻¹" depends on the parsed product, so it's the grammar's `could_cover_count`.
 
 import ./problem { Fault }
 import ./tokens { Token }
