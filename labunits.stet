@@ -7,8 +7,8 @@
 must only panic explicitly
 
 import ./src/converter {
-  Conversion, Converter, are_different_fractions, lack_a_base, level_bars_inverse, measure_inverses,
-  measure_the_same, mix_level_and_difference, puzzle_of,
+  Conversion, Converter, are_different_fractions, has_missing_base, level_bars_inverse,
+  measure_inverses, measure_the_same, mix_level_and_difference, puzzle_of,
 }
 import ./src/explain { Typed, explain }
 import ./src/names { Names, Prefixes, marks_difference }
@@ -117,7 +117,7 @@ export fn Registry.converter_with_facts(self, from: [u8], to: [u8], facts: [[u8]
     @names.read(from).role is not :level(_)
       and @names.read(to).role is not :level(_)
       and not are_different_fractions(@names.read(from), @names.read(to))
-      and not lack_a_base(@names.read(from), @names.read(to), @read_facts(facts))
+      and not has_missing_base(@names.read(from), @names.read(to), @read_facts(facts))
   }
 
   // Every fact is used once, in the only way that fits, and the exact factor is rounded once.
@@ -137,7 +137,7 @@ export fn Registry.converter_with_facts(self, from: [u8], to: [u8], facts: [[u8]
     match problem.reason {
       :level_and_difference => a.role is :level(_) or b.role is :level(_)
       :different_things => are_different_fractions(a, b)
-        or lack_a_base(a, b, units)
+        or has_missing_base(a, b, units)
         or puzzle_of(a, b, units).has_misfit(:no_way)
       :ambiguous => any one: Way {
         any other: Way { puzzle_of(a, b, units).has_misfit(:several(one, other)) }

@@ -30,7 +30,7 @@ pub type Mismatch =
   // The rest only arise with facts.
   | level_with_facts
   | misfit(Misfit)
-  | lacks_base_of(FractionKind)
+  | missing_base(FractionKind)
 
 pub spec fn Conversion.applied_to(self, reading: Fraction) -> Fraction {
   if @inverts { return reading.inverse().times(@factor.value()) }
@@ -65,7 +65,7 @@ pub spec fn mix_level_and_difference(a: Unit, b: Unit) -> Bool {
   (a.role is :level(_) and b.role is :difference) or (a.role is :difference and b.role is :level(_))
 }
 
-table can_convert(source: Role, target: Role) -> Bool {
+table are_compatible_roles(source: Role, target: Role) -> Bool {
   :level(_)   | :difference => false
   :difference | :level(_)   => false
   _           | _           => true

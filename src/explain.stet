@@ -1,6 +1,6 @@
 // Says in a technician's words why one unit doesn't convert to another.
 
-import ./converter { Mismatch, puzzle_of, unsupported_kind }
+import ./converter { Mismatch, puzzle_of, kind_with_missing_base }
 import ./dimension { Dimension }
 import ./fraction_kind { FractionKind }
 import ./problem { Fault, Problem, Span, fact_input, max_facts, printable }
@@ -74,7 +74,7 @@ pub fn explain(mismatch: Mismatch, source: Typed, target: Typed, facts: [Typed])
   claim result.input == if mismatch is :misfit(:unneeded(at)) { fact_input(at) } else { :to }
   claim result.reason == match mismatch {
     :different_things | :different_fractions(_, _) | :not_inverses => :different_things
-    :misfit(:no_way) | :lacks_base_of(_) => :different_things
+    :misfit(:no_way) | :missing_base(_) => :different_things
     :level_and_difference | :offset_in_inverse | :level_with_facts => :level_and_difference
     :too_far_apart => :out_of_range
     :misfit(:several(_, _)) => :ambiguous
@@ -135,8 +135,8 @@ pub fn explain(mismatch: Mismatch, source: Typed, target: Typed, facts: [Typed])
       hints = remaining_gap(source, target, facts) + letter_hint(source, target, facts)
       Fault(:different_things, spot, "{opening}: {contrast}; {hints}")
     }
-    :lacks_base_of(kind) =>
-      Fault(:different_things, spot, "{opening}: {lack(kind, source, target)}")
+    :missing_base(kind) =>
+      Fault(:different_things, spot, "{opening}: {missing_base(kind, source, target)}")
   }
 
   fault.located(:to, target.text)
@@ -184,11 +184,11 @@ fn remaining_gap(source: Typed, target: Typed, facts: [Typed]) -> Text {
     "with the facts, they still differ by a factor of {names.join(", or of ")}"
   }
 
-  kind = unsupported_kind(source.unit, target.unit, units) else return gap
-  "{gap}; {lack(kind, source, target)}"
+  kind = kind_with_missing_base(source.unit, target.unit, units) else return gap
+  "{gap}; {missing_base(kind, source, target)}"
 }
 
-fn lack(kind: FractionKind, source: Typed, target: Typed) -> Text {
+fn missing_base(kind: FractionKind, source: Typed, target: Typed) -> Text {
   fraction = if source.unit.fraction_kind == kind { source.shown() } else { target.shown() }
   base = described(Dimension.of(kind.base))
   "{fraction} is a fraction by {kind.word}, and no fact has {base} in what it measures"

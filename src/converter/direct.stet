@@ -21,7 +21,7 @@ pub fn Converter.between(source: Unit, target: Unit) -> Converter fails Mismatch
 
   if source.dimension != target.dimension { fail :different_things }
   if source.clashing_kinds(target) is some((from, to)) { fail :different_fractions(from, to) }
-  if not can_convert(source.role, target.role) { fail :level_and_difference }
+  if not are_compatible_roles(source.role, target.role) { fail :level_and_difference }
 
   Converter.rounded(Conversion.between(source, target), []) else fail :too_far_apart
 }

@@ -10,7 +10,7 @@ pub fn Converter.through(source: Unit, target: Unit, facts: [Unit]) -> Converter
   claim if succeeds {
     not are_different_fractions(source, target)
       and not has_level
-      and not lack_a_base(source, target, facts)
+      and not has_missing_base(source, target, facts)
       and puzzle.is_solved_only_by(result.way)
       and result.is_rounded_from(Conversion.through(source, target, facts, result.way))
   }
@@ -21,7 +21,7 @@ pub fn Converter.through(source: Unit, target: Unit, facts: [Unit]) -> Converter
       :different_fractions(_, _) => are_different_fractions(source, target)
       :level_with_facts => has_level
       :misfit(misfit) => puzzle.has_misfit(misfit)
-      :lacks_base_of(_) => lack_a_base(source, target, facts)
+      :missing_base(_) => has_missing_base(source, target, facts)
       :too_far_apart => any way: Way {
         puzzle.is_solved_only_by(way)
           and not Conversion.through(source, target, facts, way).fits_doubles()
@@ -35,7 +35,7 @@ pub fn Converter.through(source: Unit, target: Unit, facts: [Unit]) -> Converter
 
   // This comes before the rule on one fraction, so that % and mL/L aren't called different things.
   way = puzzle_of(source, target, facts).solve() catch misfit { fail :misfit(misfit) }
-  if unsupported_kind(source, target, facts) is some(kind) { fail :lacks_base_of(kind) }
+  if kind_with_missing_base(source, target, facts) is some(kind) { fail :missing_base(kind) }
 
   exact = Conversion.through(source, target, facts, way)
   Converter.rounded(exact, way) else fail :too_far_apart
@@ -51,7 +51,7 @@ pub fn puzzle_of(source: Unit, target: Unit, facts: [Unit]) -> Puzzle {
 }
 
 // Whether just one of the units is a fraction, and no fact has a power of its base.
-pub spec fn lack_a_base(a: Unit, b: Unit, facts: [Unit]) -> Bool {
+pub spec fn has_missing_base(a: Unit, b: Unit, facts: [Unit]) -> Bool {
   match (a.fraction_kind, b.fraction_kind) {
     (some(kind), none) | (none, some(kind)) => every fact in facts {
       fact.dimension.power_of(kind.base) == 0
@@ -62,8 +62,8 @@ pub spec fn lack_a_base(a: Unit, b: Unit, facts: [Unit]) -> Bool {
 
 // Returns the kind of the one unit that's a fraction, if no fact has that kind's base. Otherwise a
 // density alone would turn mmol/mol into mg/L, as if it were mg/kg.
-pub fn unsupported_kind(source: Unit, target: Unit, facts: [Unit]) -> FractionKind? {
-  claim (result is not none) == lack_a_base(source, target, facts)
+pub fn kind_with_missing_base(source: Unit, target: Unit, facts: [Unit]) -> FractionKind? {
+  claim (result is not none) == has_missing_base(source, target, facts)
 
   if source.fraction_kind is not none and target.fraction_kind is not none { return none }
 

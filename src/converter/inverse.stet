@@ -34,7 +34,7 @@ pub fn Converter.to_inverse(source: Unit, target: Unit) -> Converter fails Misma
   if source.has_offset() or target.has_offset() { fail :offset_in_inverse }
 
   // Otherwise K would invert to 1/K, and that to ΔK.
-  if not can_convert(source.role, target.role) { fail :level_and_difference }
+  if not are_compatible_roles(source.role, target.role) { fail :level_and_difference }
 
   Converter.rounded(Conversion.to_inverse(source, target), []) else fail :too_far_apart
 }
