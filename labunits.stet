@@ -10,7 +10,7 @@ import ./src/converter {
   Conversion, Converter, are_different_fractions, has_missing_base, level_bars_inverse,
   measure_inverses, measure_the_same, mix_level_and_difference, puzzle_of,
 }
-import ./src/explain { Typed, explain }
+import ./src/explain { Request, Typed }
 import ./src/names { Names, Prefixes, marks_difference }
 import ./src/problem { Fault, Input, Problem, Span, fact_input, max_facts }
 import ./src/ratio { Ratio }
@@ -85,10 +85,10 @@ export fn Registry.converter(self, from: [u8], to: [u8]) -> Converter fails Prob
     fails problem and problem.reports(fault, :to)
   }
 
-  source = @read(:from, from)
-  target = @read(:to, to)
-  Converter.between(source, target) catch mismatch {
-    fail explain(mismatch, Typed { text: from, unit: source }, Typed { text: to, unit: target }, [])
+  source = @typed(:from, from)
+  target = @typed(:to, to)
+  Converter.between(source.unit, target.unit) catch mismatch {
+    fail Request { source, target }.explain(mismatch)
   }
 }
 
@@ -166,18 +166,11 @@ export fn Registry.converter_with_facts(self, from: [u8], to: [u8], facts: [[u8]
 
   if facts.is_empty() { return @converter(from, to) }
 
-  source = @read(:from, from)
-  target = @read(:to, to)
-  units = @read_facts(facts)
-  Converter.through(source, target, units) catch mismatch {
-    var typed = List<Typed>()
-    for at, text in facts { typed.push(Typed { text, unit: units[at] }) }
-    fail explain(
-      mismatch,
-      Typed { text: from, unit: source },
-      Typed { text: to, unit: target },
-      typed,
-    )
+  source = @typed(:from, from)
+  target = @typed(:to, to)
+  fact_units = @read_facts(facts)
+  Converter.through(source.unit, target.unit, fact_units) catch mismatch {
+    fail Request { source, target, fact_texts: facts, fact_units }.explain(mismatch)
   }
 }
 
@@ -226,10 +219,10 @@ export fn Registry.inverse_converter(self, from: [u8], to: [u8]) -> Converter fa
     fails problem and problem.reports(fault, :to)
   }
 
-  source = @read(:from, from)
-  target = @read(:to, to)
-  Converter.to_inverse(source, target) catch mismatch {
-    fail explain(mismatch, Typed { text: from, unit: source }, Typed { text: to, unit: target }, [])
+  source = @typed(:from, from)
+  target = @typed(:to, to)
+  Converter.to_inverse(source.unit, target.unit) catch mismatch {
+    fail Request { source, target }.explain(mismatch)
   }
 }
 
@@ -262,7 +255,7 @@ export fn Registry.define(edit self, name: [u8], definition: [u8], prefixes: Pre
   }
 
   word = @name_argument(name, prefixes)
-  @add(name, word, @read(:definition, definition), prefixes)
+  @add(name, word, @unit_argument(:definition, definition), prefixes)
 }
 
 // Defines a unit for a new kind of thing, such as "cell", which converts to no unit known so far.
@@ -332,23 +325,14 @@ export fn Registry.define_scale(edit self, name: [u8], definition: [u8], zero: [
   @add(name, word, scale, :without_prefixes)
 }
 
-// Reads a definition's `name` argument, and blames any fault on it.
-fn Registry.name_argument(self, typed: [u8], prefixes: Prefixes) -> Text fails Problem {
-  @names.read_new_name(typed, prefixes) catch fault { fail fault.located(:name, typed) }
+// Keeps a unit's text beside it, to explain a mismatch with.
+fn Registry.typed(self, input: Input, text: [u8]) -> Typed fails Problem {
+  Typed { text, unit: @unit_argument(input, text) }
 }
 
-fn Registry.add(edit self, typed: [u8], name: Str, unit: Unit, prefixes: Prefixes) fails Problem {
-  @names.add(name, unit, prefixes) catch taken {
-    clash = if taken.spelling == name { "" } else { "\"{name}\" can't take prefixes, since " }
-    meaning = if marks_difference(taken.spelling) {
-      "means a difference"
-    } else {
-      "is already a unit"
-    }
-
-    message = "{clash}\"{taken.spelling}\" {meaning}"
-    fail Fault(:name_taken, Span.all_of(typed), message).located(:name, typed)
-  }
+// Reads an argument that's unit text, and blames any fault on it.
+fn Registry.unit_argument(self, input: Input, text: [u8]) -> Unit fails Problem {
+  @names.read(text) catch fault { fail fault.located(input, text) }
 }
 
 fn Registry.read_facts(self, facts: [[u8]]) -> List<Unit> fails Problem {
@@ -383,6 +367,21 @@ fn Registry.read_facts(self, facts: [[u8]]) -> List<Unit> fails Problem {
   units
 }
 
-fn Registry.read(self, input: Input, text: [u8]) -> Unit fails Problem {
-  @names.read(text) catch fault { fail fault.located(input, text) }
+// Reads a definition's `name` argument, and blames any fault on it.
+fn Registry.name_argument(self, typed: [u8], prefixes: Prefixes) -> Text fails Problem {
+  @names.read_new_name(typed, prefixes) catch fault { fail fault.located(:name, typed) }
+}
+
+fn Registry.add(edit self, typed: [u8], name: Str, unit: Unit, prefixes: Prefixes) fails Problem {
+  @names.add(name, unit, prefixes) catch taken {
+    clash = if taken.spelling == name { "" } else { "\"{name}\" can't take prefixes, since " }
+    meaning = if marks_difference(taken.spelling) {
+      "means a difference"
+    } else {
+      "is already a unit"
+    }
+
+    message = "{clash}\"{taken.spelling}\" {meaning}"
+    fail Fault(:name_taken, Span.all_of(typed), message).located(:name, typed)
+  }
 }

@@ -3,14 +3,22 @@
 import ./converter { Mismatch, puzzle_of, kind_with_missing_base }
 import ./dimension { Dimension }
 import ./fraction_kind { FractionKind }
-import ./problem { Fault, Problem, Span, fact_input, max_facts, printable }
+import ./problem { Fault, Input, Problem, Reason, Span, fact_input, max_facts, printable }
 import ./starter { starter }
 import ./tokens
 import ./unit { Unit }
 import ./ways { Way }
 
 // A unit, and the text that it was read from.
-pub data Typed { text: [u8], unit: read Unit }
+pub data Typed { text: [u8], unit: Unit }
+
+// The arguments of a call for a converter, once all of them have been read.
+pub data Request {
+  source: read Typed,
+  target: read Typed,
+  fact_texts: [[u8]] = [],
+  fact_units: [Unit] = [],
+}
 
 // Each quantity has one of its units. Where two would share a dimension, the row names both.
 const quantities: List<(Text, Dimension)> = [
@@ -62,14 +70,10 @@ fn quantity_name(dimension: Dimension) -> Text? {
   quantities.first_where(((_, known)) => known == dimension).map(((name, _)) => name)
 }
 
-// No text is wrong by itself, so the spot is all of the target's, or of a fact that isn't needed.
-pub fn explain(mismatch: Mismatch, source: Typed, target: Typed, facts: [Typed]) -> Problem {
-  proved require facts.size <= max_facts
-  proved require match mismatch {
-    :misfit(:several(one, other)) => one.size == facts.size and other.size == facts.size
-    :misfit(:unneeded(at)) => at < facts.size
-    else => true
-  }
+fn described(dimension: Dimension) -> Text { quantity_name(dimension) else dimension.formula() }
+
+pub fn Request.explain(self, mismatch: Mismatch) -> Problem {
+  proved require @fact_texts.size <= max_facts, suits_fact_count(mismatch, @fact_texts.size)
 
   claim result.input == if mismatch is :misfit(:unneeded(at)) { fact_input(at) } else { :to }
   claim result.reason == match mismatch {
@@ -81,81 +85,64 @@ pub fn explain(mismatch: Mismatch, source: Typed, target: Typed, facts: [Typed])
     :misfit(:unneeded(_)) => :fact_not_needed
   }
 
-  spot = Span.all_of(target.text)
-  opening = "can't convert {source.shown()} to {target.shown()}"
-  fault = match mismatch {
-    :different_things => {
-      contrast = "{source.measures()}, but {target.measures()}"
-      link = missing_link(source.unit.dimension, target.unit.dimension)
-      Fault(
-        :different_things,
-        spot,
-        "{opening}: {contrast}{link}{letter_hint(source, target, facts)}",
-      )
-    }
-    :different_fractions(from, to) => {
-      contrast = "{source.shown()} is a fraction by {from.word}, "
-        + "but {target.shown()} is a fraction by {to.word}"
-      Fault(:different_things, spot, "{opening}: {contrast}")
-    }
-    :level_and_difference => {
-      contrast = "{source.stands_for()}, but {target.stands_for()}"
-      Fault(:level_and_difference, spot, "{opening}: {contrast}; {difference_advice}")
-    }
-    :too_far_apart =>
-      Fault(:out_of_range, spot, "{opening}: the conversion is outside the range of a double")
-    :not_inverses => {
-      contrast =
-        "{source.measures()}, and {target.measures()}, " + "so one isn't the inverse of the other"
-      Fault(:different_things, spot, "{opening}: {contrast}{letter_hint(source, target, facts)}")
-    }
-    :offset_in_inverse => {
-      scale = if source.unit.has_offset() { source.shown() } else { target.shown() }
-      rule = "{scale} is a level on a scale with an offset, "
-        + "and for an inverse neither unit can be one"
-      Fault(:level_and_difference, spot, "{opening}: {rule}")
-    }
-    :level_with_facts => {
-      level = if source.unit.role is :level(_) { source.shown() } else { target.shown() }
-      rule = "{level} is a level, and with a fact neither unit can be one"
-      Fault(:level_and_difference, spot, "{opening}: {rule}; {difference_advice}")
-    }
-    :misfit(:several(one, other)) => {
-      choices = "you could {steps(one, facts)}, or else {steps(other, facts)}"
-      Fault(:ambiguous, spot, "{opening}: the facts fit in more than one way; {choices}")
-    }
-    :misfit(:unneeded(at)) => {
-      fact = facts[at]
-      message = "{opening}: the fact {fact.shown()} isn't needed"
-      return Fault(:fact_not_needed, Span.all_of(fact.text), message)
-        .located(fact_input(at), fact.text)
-    }
-    :misfit(:no_way) => {
-      contrast = "{source.measures()}, but {target.measures()}"
-      hints = remaining_gap(source, target, facts) + letter_hint(source, target, facts)
-      Fault(:different_things, spot, "{opening}: {contrast}; {hints}")
-    }
-    :missing_base(kind) =>
-      Fault(:different_things, spot, "{opening}: {missing_base(kind, source, target)}")
+  // No text is wrong by itself, so the spot is all of the target's, or of a fact that isn't needed.
+  (input, text) = match mismatch {
+    :misfit(:unneeded(at)) => (fact_input(at), @fact_texts[at])
+    else => (Input.to, @target.text)
   }
 
-  fault.located(:to, target.text)
+  opening = "can't convert {@source.shown()} to {@target.shown()}"
+  cause = @cause(mismatch)
+  hint = @letter_hint(mismatch)
+  Fault(reason_for(mismatch), Span.all_of(text), "{opening}: {cause}{hint}").located(input, text)
 }
 
-const difference_advice = "a scale such as °C or K means a level by itself, and a difference after Δ or delta_, or in a compound unit"
-
-fn Typed.shown(self) -> Text { printable(@text.trim()) }
-
-fn Typed.measures(self) -> Text {
-  if @unit.dimension == Dimension.plain_number() { return "{@shown()} is a plain number" }
-
-  "{@shown()} measures {described(@unit.dimension)}"
+// Whether any way or position in the mismatch is one for that many facts.
+spec fn suits_fact_count(mismatch: Mismatch, count: Size) -> Bool {
+  match mismatch {
+    :misfit(:several(one, other)) => one.size == count and other.size == count
+    :misfit(:unneeded(at)) => at < count
+    else => true
+  }
 }
 
-fn described(dimension: Dimension) -> Text { quantity_name(dimension) else dimension.formula() }
+table reason_for(mismatch: Mismatch) -> Reason {
+  :different_things          => :different_things
+  :different_fractions(_, _) => :different_things
+  :level_and_difference      => :level_and_difference
+  :too_far_apart             => :out_of_range
+  :not_inverses              => :different_things
+  :offset_in_inverse         => :level_and_difference
+  :level_with_facts          => :level_and_difference
+  :misfit(:several(_, _))    => :ambiguous
+  :misfit(:unneeded(_))      => :fact_not_needed
+  :misfit(:no_way)           => :different_things
+  :missing_base(_)           => :different_things
+}
 
-fn Typed.stands_for(self) -> Text {
-  if @unit.role is :level(_) { "{@shown()} is a level" } else { "{@shown()} is a difference" }
+// Returns what the message says after its opening.
+fn Request.cause(self, mismatch: Mismatch) -> Text {
+  proved require suits_fact_count(mismatch, @fact_texts.size)
+
+  match mismatch {
+    :different_things => @different_things()
+    :different_fractions(from, to) => "{@source.as_fraction(from)}, but {@target.as_fraction(to)}"
+    :level_and_difference =>
+      "{@source.stands_for()}, but {@target.stands_for()}; {difference_advice}"
+    :too_far_apart => "the conversion is outside the range of a double"
+    :not_inverses => @not_inverses()
+    :offset_in_inverse => @offset_in_inverse()
+    :level_with_facts => @level_with_facts()
+    :misfit(:several(one, other)) => @several_ways(one, other)
+    :misfit(:unneeded(at)) => "the fact {shown(@fact_texts[at])} isn't needed"
+    :misfit(:no_way) => @no_way()
+    :missing_base(kind) => @missing_base(kind)
+  }
+}
+
+fn Request.different_things(self) -> Text {
+  link = missing_link(@source.unit.dimension, @target.unit.dimension)
+  "{@source.measures()}, but {@target.measures()}{link}"
 }
 
 // Says what would lead from one dimension to the other, if that's something familiar.
@@ -173,10 +160,50 @@ fn missing_link(source: Dimension, target: Dimension) -> Text {
   ""
 }
 
-// Says which familiar quantities would fit as one more fact, and what a fraction still lacks.
-fn remaining_gap(source: Typed, target: Typed, facts: [Typed]) -> Text {
-  units = facts.map(fact => copy fact.unit)
-  puzzle = puzzle_of(source.unit, target.unit, units)
+fn Request.not_inverses(self) -> Text {
+  verdict = "so one isn't the inverse of the other"
+  "{@source.measures()}, and {@target.measures()}, {verdict}"
+}
+
+fn Request.offset_in_inverse(self) -> Text {
+  scale = if @source.unit.has_offset() { @source.shown() } else { @target.shown() }
+  "{scale} is a level on a scale with an offset, and for an inverse neither unit can be one"
+}
+
+fn Request.level_with_facts(self) -> Text {
+  level = if @source.unit.role is :level(_) { @source.shown() } else { @target.shown() }
+  "{level} is a level, and with a fact neither unit can be one; {difference_advice}"
+}
+
+const difference_advice = "a scale such as °C or K means a level by itself, and a difference after Δ or delta_, or in a compound unit"
+
+fn Request.several_ways(self, one: Way, other: Way) -> Text {
+  proved require one.size == @fact_texts.size, other.size == @fact_texts.size
+
+  "the facts fit in more than one way; you could {@steps(one)}, or else {@steps(other)}"
+}
+
+// Spells out a way that uses every fact, as in "multiply by 1.19 g/mL and divide by 36.46 g/mol".
+fn Request.steps(self, way: Way) -> Text {
+  proved require way.size == @fact_texts.size
+
+  var parts = List<Text>()
+  for at, fact in @fact_texts {
+    verb = if way[at] == :multiplied { "multiply" } else { "divide" }
+    parts.push("{verb} by {shown(fact)}")
+  }
+
+  parts.join(" and ")
+}
+
+fn Request.no_way(self) -> Text {
+  "{@source.measures()}, but {@target.measures()}; {@remaining_gap()}"
+}
+
+// Says which familiar quantities would fit as one more fact, and whether a fraction's base is
+// missing.
+fn Request.remaining_gap(self) -> Text {
+  puzzle = puzzle_of(@source.unit, @target.unit, @fact_units)
   names = quantities.filter(((_, extra)) => puzzle.would_fit_with(extra)).map(((name, _)) => name)
   gap = if names.is_empty() {
     "the facts don't lead from one to the other"
@@ -184,34 +211,23 @@ fn remaining_gap(source: Typed, target: Typed, facts: [Typed]) -> Text {
     "with the facts, they still differ by a factor of {names.join(", or of ")}"
   }
 
-  kind = kind_with_missing_base(source.unit, target.unit, units) else return gap
-  "{gap}; {missing_base(kind, source, target)}"
+  kind = kind_with_missing_base(@source.unit, @target.unit, @fact_units) else return gap
+  "{gap}; {@missing_base(kind)}"
 }
 
-fn missing_base(kind: FractionKind, source: Typed, target: Typed) -> Text {
-  fraction = if source.unit.fraction_kind == kind { source.shown() } else { target.shown() }
+fn Request.missing_base(self, kind: FractionKind) -> Text {
+  fraction = if @source.unit.fraction_kind == kind { @source } else { @target }
   base = described(Dimension.of(kind.base))
-  "{fraction} is a fraction by {kind.word}, and no fact has {base} in what it measures"
-}
-
-// Spells out a way that uses every fact, as in "multiply by 1.19 g/mL and divide by 36.46 g/mol".
-fn steps(way: Way, facts: [Typed]) -> Text {
-  proved require way.size == facts.size
-
-  var parts = List<Text>()
-  for at, fact in facts {
-    verb = if way[at] == :multiplied { "multiply" } else { "divide" }
-    parts.push("{verb} by {fact.shown()}")
-  }
-
-  parts.join(" and ")
+  "{fraction.as_fraction(kind)}, and no fact has {base} in what it measures"
 }
 
 // Someone who types C/min or "deg F" seldom means coulombs or farads.
-fn letter_hint(source: Typed, target: Typed, facts: [Typed]) -> Text {
-  has_letter = has_bare_letter(source.text)
-    or has_bare_letter(target.text)
-    or facts.any(fact => has_bare_letter(fact.text))
+fn Request.letter_hint(self, mismatch: Mismatch) -> Text {
+  if mismatch is not (:different_things | :not_inverses | :misfit(:no_way)) { return "" }
+
+  has_letter = has_bare_letter(@source.text)
+    or has_bare_letter(@target.text)
+    or @fact_texts.any(fact => has_bare_letter(fact))
   if has_letter { "; for a temperature, write degC or degF" } else { "" }
 }
 
@@ -219,3 +235,19 @@ fn has_bare_letter(text: [u8]) -> Bool {
   all = tokens.split(text) catch _ { return false }
   all.any(token => token.kind is :name("C" | "F"))
 }
+
+fn shown(text: [u8]) -> Text { printable(text.trim()) }
+
+fn Typed.shown(self) -> Text { shown(@text) }
+
+fn Typed.measures(self) -> Text {
+  if @unit.dimension == Dimension.plain_number() { return "{@shown()} is a plain number" }
+
+  "{@shown()} measures {described(@unit.dimension)}"
+}
+
+fn Typed.stands_for(self) -> Text {
+  if @unit.role is :level(_) { "{@shown()} is a level" } else { "{@shown()} is a difference" }
+}
+
+fn Typed.as_fraction(self, kind: FractionKind) -> Text { "{@shown()} is a fraction by {kind.word}" }

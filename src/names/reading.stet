@@ -65,6 +65,9 @@ fn Names.doubt_about_scale(self, formula: Formula, purpose: Purpose) -> Fault? {
       and any term in terms { term.atom is :name(_) and fault.span == term.span }
   }
 
+  // Inlined in `read`, its locals would take up stack all through the parsing.
+  hint.no_inline()
+
   :compound(terms) = formula else return none
   term = try only_name(terms)
   :name(name) = term.atom else never
