@@ -213,6 +213,8 @@ fn Parser.close_groups(edit self, edit product: Product, edit groups: List<Group
 
 // Reads the sign between two factors, if there is one. `token` is the next one.
 fn Parser.read_join(edit self, token: Token, has_divided: Bool) -> Join fails Fault {
+  proved require 0 < @at < @tokens.size
+
   if @refusal_of_join(token, has_divided) is some(fault) { fail fault }
   if token.kind is :name(_) | :open { return :times }
 
@@ -222,12 +224,13 @@ fn Parser.read_join(edit self, token: Token, has_divided: Bool) -> Join fails Fa
 
 // Says why `token`, which is the next one, can't add another factor to a product.
 fn Parser.refusal_of_join(self, token: Token, has_divided: Bool) -> Fault? {
-  previous = @tokens.get(@at - 1)
-  next = @tokens.get(@at + 1)
-  touches = previous?.span.end == token.span.start
+  proved require 0 < @at < @tokens.size
+
+  previous = @tokens[@at - 1]
+  touches = previous.touches(token)
 
   match token.kind {
-    :over if previous?.kind is some(:power(_)) and next?.kind is some(:number(_)) =>
+    :over if previous.kind is :power(_) and @tokens.get(@at + 1)?.kind is some(:number(_)) =>
       Fault(:ambiguous, token.span, fraction_advice)
     :over => none
     :minus =>
@@ -239,7 +242,7 @@ fn Parser.refusal_of_join(self, token: Token, has_divided: Bool) -> Fault? {
     :number(_) => Fault(:ambiguous, token.span, "put *, / or ^ before this number")
 
     // "5mL" is a product, but "bar(g)" isn't bars times grams.
-    :name(_) | :open if touches and previous?.kind is not some(:number(_)) =>
+    :name(_) | :open if touches and previous.kind is not :number(_) =>
       Fault(:bad_syntax, token.span, "put *, / or a space before this")
 
     // Nor is "ppm (mg/kg)" a millionth of a ppm.
