@@ -31,7 +31,8 @@ pub spec fn Fraction.power(self, exponent: Int) -> Fraction {
   }
 }
 
-// Whether it's zero, or between the smallest double that has full precision and the largest.
+// Whether it's zero, or between the smallest double that has full precision and the largest. That
+// one is 53 ones followed by 971 zeros, in binary.
 pub spec fn Fraction.fits_double(self) -> Bool {
   largest = ((1 << 53) - 1) * big.power(2, 971)
   @top == 0

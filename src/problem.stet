@@ -8,10 +8,11 @@ pub type Reason =
   | unknown_unit
   | ambiguous         // The text could be read in more than one way.
   | out_of_range      // A number, a power or a size is too large or too small.
-  | different_things  // The two units measure different things.
-  // One unit is a level, such as °C, and the other a difference, such as Δ°C.
+  | different_things  // The units measure different things, even with any facts or inverse.
+  // One unit is a level, such as °C, and the other a difference, such as Δ°C. It's also the reason
+  // for a level with a fact, a scale with an offset in an inverse, and a difference as a zero.
   | level_and_difference
-  | bad_name         // The name for a new unit isn't one that could be typed in a unit text.
+  | bad_name         // The name for a new unit isn't allowed, or can't take prefixes, as m3 can't.
   | name_taken       // The name for a new unit, or a prefixed form of it, already means something.
   | fact_not_needed  // The units only go together with a fact left out.
 
@@ -90,6 +91,7 @@ pub spec fn Problem.reports(self, fault: Fault, input: Input) -> Bool {
 }
 
 pub fn Fault.located(self, input: Input, text: [u8]) -> Problem {
+  // The first spares the slices below their guards, and the second makes every caller prove it.
   require @span.is_within(text.size)
   proved require @span.is_within(text.size)
 

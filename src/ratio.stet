@@ -136,20 +136,27 @@ pub fn Ratio.to_float(self) -> F64? {
     else panic("a fraction in a double's range has a nearest double")
 }
 
+// The largest double is 53 ones, of which the first is worth 2^1023, so the last is worth 2^971.
+const largest_shift = 1023 - 52
+
+// The smallest double that has full precision is 2^-1022.
+const smallest_shift = 1022
+
 // This doesn't go by the rounded number, since big's rounding is only tested.
 fn Ratio.fits_double(self) -> Bool {
   claim result == @value().fits_double()
 
   if @is_zero() { return true }
 
-  // Nearly every fraction is this short, and needs no arithmetic.
-  if @bits() <= 971 {
-    proof big.power_of_two_is_monotonic(big.bit_size(@numerator.magnitude.value()), 971)
-    proof big.power_of_two_is_monotonic(big.bit_size(@denominator.value()), 1022)
+  // Nearly every fraction is this short, which puts it between 2^-971 and 2^971 with no arithmetic.
+  if @bits() <= largest_shift {
+    proof big.power_of_two_is_monotonic(big.bit_size(@numerator.magnitude.value()), largest_shift)
+    proof big.power_of_two_is_monotonic(big.bit_size(@denominator.value()), smallest_shift)
     return true
   }
 
   size = @numerator.magnitude
-  largest = Nat.from_u64((1 << 53) - 1).shl(971)
-  @denominator.compare(size.shl(1022)) <= 0 and size.compare(@denominator.mul(largest)) <= 0
+  largest = Nat.from_u64((1 << 53) - 1).shl(largest_shift)
+  @denominator.compare(size.shl(smallest_shift)) <= 0
+    and size.compare(@denominator.mul(largest)) <= 0
 }

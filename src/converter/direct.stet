@@ -17,6 +17,8 @@ pub fn Converter.between(source: Unit, target: Unit) -> Converter fails Mismatch
   }
 
   claim if succeeds { result.is_rounded_from(Conversion.between(source, target)) }
+
+  // Explaining a misfit looks up the facts that it refers to, and here there are none.
   claim if fails mismatch { mismatch is not :misfit(_) }
 
   if source.dimension != target.dimension { fail :different_things }
