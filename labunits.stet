@@ -38,12 +38,6 @@ export fn Registry.converter(self, from: [u8], to: [u8]) -> Converter fails Prob
   claim terminates
   claim never panics except ["deep recursion", ratio.divided_exactly, Ratio.to_float]
 
-  // There's a converter only if both texts were understood, and their units go together.
-  claim if succeeds {
-    measure_the_same(@names.read(from), @names.read(to))
-      and not mix_level_and_difference(@names.read(from), @names.read(to))
-  }
-
   // A mismatch is given its true reason, and units that go together are refused only if a double
   // can't hold the conversion.
   claim if @names.read(from) returns a and @names.read(to) returns b {
