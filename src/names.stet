@@ -3,7 +3,6 @@
 
 part names/reading, names/formulas, names/fractions, names/new_names, names/hints
 
-import hint
 import ./ambiguous
 import ./dimension { Base, Dimension }
 import ./fraction { Fraction, equal_in_turn, equal_products, whole }

@@ -2,10 +2,7 @@
 
 part of names
 
-// What a unit text was typed for. This only changes the words of a refusal.
-pub type Purpose = unit | fact
-
-pub fn Names.read(self, text: [u8], purpose: Purpose = :unit) -> Unit fails Fault {
+pub fn Names.read(self, text: [u8]) -> Unit fails Fault {
   claim if fails fault { fault.span.is_within(text.size) }
 
   // Numbers never change what a name's readings stand for, so they can't make a level a difference.
@@ -21,12 +18,11 @@ pub fn Names.read(self, text: [u8], purpose: Purpose = :unit) -> Unit fails Faul
   claim succeeds
     == (grammar.parse(text) returns formula
       and @evaluate(formula) succeeds
-      and @doubt_about_scale(formula, purpose) is none)
+      and @doubt_about_scale(formula) is none)
   claim if succeeds { identical(result, @evaluate(grammar.parse(text))) }
 
-  formula = grammar.parse(text)
-  unit = @evaluate(formula)
-  if @doubt_about_scale(formula, purpose) is some(fault) { fail fault }
+  (unit, doubt) = @unit_and_doubt(text)
+  if doubt is some(fault) { fail fault }
   unit
 }
 
@@ -46,7 +42,24 @@ pub fn Names.read_fact(self, text: [u8]) -> Unit fails Fault {
     fail Fault(:bad_syntax, spot, "a fact has to begin with a number, as in 180.16 g/mol")
   }
 
-  @read(text, :fact)
+  (unit, doubt) = @unit_and_doubt(text)
+  if doubt is some(fault) { fail Fault { ..fault, message: level_as_fact(unit) } }
+  unit
+}
+
+fn level_as_fact(level: Unit) -> Text {
+  is_temperature = level.dimension == Dimension.of(:temperature)
+  "a fact can't be a level; {if is_temperature { kelvin_advice } else { level_advice }}"
+}
+
+const level_advice = "for a difference, write Δ, as in 10 Δ°C"
+
+const kelvin_advice = "Δ°C is only for a change, and an absolute temperature, as in the gas law, has to be in kelvins, as in 298.15 ΔK"
+
+// Returns what a text comes to, and its refusal if it's a number times a level.
+inline fn Names.unit_and_doubt(self, text: [u8]) -> (Unit, Fault?) fails Fault {
+  formula = grammar.parse(text)
+  (@evaluate(formula), @doubt_about_scale(formula))
 }
 
 spec fn is_multiplied_by_numbers(terms: [Term], at: Int) -> Bool {
@@ -54,7 +67,7 @@ spec fn is_multiplied_by_numbers(terms: [Term], at: Int) -> Bool {
 }
 
 // As a compound, "0.1 °C" is a difference. But instruments often report a level in tenths.
-fn Names.doubt_about_scale(self, formula: Formula, purpose: Purpose) -> Fault? {
+fn Names.doubt_about_scale(self, formula: Formula) -> Fault? {
   claim (result is not none)
     == (formula is :compound(terms) and any at, term in terms {
       is_multiplied_by_numbers(terms, at) and @named_by(term)?.role is some(:level(_))
@@ -65,36 +78,14 @@ fn Names.doubt_about_scale(self, formula: Formula, purpose: Purpose) -> Fault? {
       and any term in terms { term.atom is :name(_) and fault.span == term.span }
   }
 
-  // Inlined in `read`, its locals would take up stack all through the parsing.
-  hint.no_inline()
-
   :compound(terms) = formula else return none
   term = try only_name(terms)
   :name(name) = term.atom else never
-  if terms.size == 1 or term.power != 1 { return none }
+  if terms.size == 1 or term.power != 1 or @find(name)?.role is not some(:level(_)) { return none }
 
-  unit = try @find(name)
-  if unit.role is not :level(_) { return none }
-
-  Fault(:ambiguous, term.span, scale_complaint(name, unit, purpose))
+  advice = "write Δ{name} for a difference, or define a scale for a level"
+  Fault(:ambiguous, term.span, "a number times {name} could be a level or a difference; {advice}")
 }
-
-fn scale_complaint(name: Str, level: Unit, purpose: Purpose) -> Text {
-  match purpose {
-    :unit => {
-      advice = "write Δ{name} for a difference, or define a scale for a level"
-      "a number times {name} could be a level or a difference; {advice}"
-    }
-    :fact => {
-      is_temperature = level.dimension == Dimension.of(:temperature)
-      "a fact can't be a level; {if is_temperature { kelvin_advice } else { level_advice }}"
-    }
-  }
-}
-
-const level_advice = "for a difference, write Δ, as in 10 Δ°C"
-
-const kelvin_advice = "Δ°C is only for a change, and an absolute temperature, as in the gas law, has to be in kelvins, as in 298.15 ΔK"
 
 // Reads the step of a scale. That can only be a difference, so "0.1 °C" has one meaning here.
 pub fn Names.read_step(self, text: [u8]) -> Unit fails Fault {
