@@ -11,6 +11,13 @@ compile() {
 compile checks
 dist/checks
 
+# README.md shows the example in its first block of C, and what it prints in its first block of text.
+first_block() { awk -v fence="\`\`\`$1" 'on && /^```/ { exit } on { print } $0 == fence { on = 1 }' README.md; }
+
+compile example
+first_block c | diff - hosts/c/example.c
+test "$(dist/example)" = "$(first_block text)"
+
 compile acquire
 dist/acquire | diff hosts/c/session.txt -
 test "$(dist/acquire psi mbar 1 14.5)" = "68.94757 999.7398 mbar"
