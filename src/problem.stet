@@ -8,7 +8,7 @@ pub type Reason =
   | unknown_unit
   | ambiguous         // The text could be read in more than one way.
   | out_of_range      // A number, a power or a size is too large or too small.
-  | different_things  // The units measure different things, even with any facts or inverse.
+  | different_things  // What the two units measure doesn't go together in the way that was asked.
   // One unit is a level, such as °C, and the other a difference, such as Δ°C. It's also the reason
   // for a level with a fact, a scale with an offset in an inverse, and a difference as a zero.
   | level_and_difference
